@@ -1,0 +1,55 @@
+import time
+
+const greenwich = Site { latitude: 51.4769, longitude: 0.0 }
+const north_pole = Site { latitude: 90.0, longitude: 0.0 }
+
+fn sun_at(when: Str, site: Site) -> SunPosition {
+  sun_position(seconds(when), site) else panic("the time and the site are in range")
+}
+
+fn seconds(when: Str) -> Int { (time.parse(when) else panic("a valid time")).seconds() }
+
+// Reda and Andreas, Solar Position Algorithm for Solar Radiation Applications, appendix A.5.
+test "agrees with NREL's worked example" {
+  sun = sun_at("2003-10-17T19:30:30Z", Site { latitude: 39.742476, longitude: -105.1786 })
+  expect sun.azimuth.is_near(194.34024, 0.01)
+  expect sun.elevation.is_near(90.0 - 50.11162, 0.01)
+}
+
+test "from the pole, the sun is as high as the Earth's tilt at each solstice" {
+  expect sun_at("2024-06-20T20:51:00Z", north_pole).elevation.is_near(23.438 + 0.036, 0.002)
+  south_pole = Site { latitude: -90.0, longitude: 0.0 }
+  expect sun_at("2024-12-21T09:21:00Z", south_pole).elevation.is_near(23.438 + 0.036, 0.002)
+}
+
+test "the noon sun is in the south from Nevada, and in the north from the Atacama" {
+  nevada = sun_at("2027-12-21T19:48:00Z", Site { latitude: 38.24, longitude: -117.36 })
+  expect nevada.azimuth.is_near(180.0, 0.5) and nevada.elevation.is_near(28.3, 0.1)
+
+  atacama = sun_at("2027-06-21T16:38:00Z", Site { latitude: -22.77, longitude: -69.48 })
+  expect atacama.azimuth.is_near(0.5, 0.5) and atacama.elevation.is_near(43.8, 0.1)
+}
+
+test "the sun rises in the east and sets in the west" {
+  expect sun_at("2027-03-20T06:07:00Z", greenwich).azimuth.is_near(90.0, 1.0)
+  expect sun_at("2027-03-20T18:07:00Z", greenwich).azimuth.is_near(270.0, 1.0)
+}
+
+test "air lifts the sun by half a degree at the horizon, and not at all overhead" {
+  expect refraction(0.0).is_near(0.483, 0.001) and refraction(10.0).is_near(0.090, 0.001)
+  expect refraction(90.0).is_near(0.0, 1e-8) and refraction(90.0) <= 0.0
+  expect refraction(-5.11) == refraction(-1.0)
+}
+
+test "the supported times are the years 2000 to 2099" {
+  expect first_time == seconds("2000-01-01T00:00:00Z")
+  expect last_time == seconds("2099-12-31T23:59:59Z")
+  expect sun_position(each(first_time, last_time), greenwich) is not none
+  expect sun_position(each(0, first_time - 1, last_time + 1, Int.min_value()), greenwich) is none
+}
+
+test "a site that isn't on Earth has no sun" {
+  bad = each(180.001, -180.001, F64.nan(), F64.infinity())
+  expect sun_position(first_time, Site { latitude: bad / 2.0, longitude: 0.0 }) is none
+  expect sun_position(first_time, Site { latitude: 0.0, longitude: bad }) is none
+}
