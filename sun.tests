@@ -1,4 +1,6 @@
+import random
 import time
+import ./reference { Air }
 
 const greenwich = Site { latitude: 51.4769, longitude: 0.0 }
 const north_pole = Site { latitude: 90.0, longitude: 0.0 }
@@ -52,4 +54,38 @@ test "a site that isn't on Earth has no sun" {
   bad = each(180.001, -180.001, F64.nan(), F64.infinity())
   expect sun_position(first_time, Site { latitude: bad / 2.0, longitude: 0.0 }) is none
   expect sun_position(first_time, Site { latitude: 0.0, longitude: bad }) is none
+}
+
+// Returns the largest error in degrees, over many times and places that have the sun at least
+// `lowest` degrees up.
+fn worst_error(lowest: F64, air: Air) -> F64 {
+  var rng = random.new(1), worst = 0.0
+  for _ in 0..50_000 {
+    when = first_time + rng.below(36_525) * 86_400 + rng.below(86_400)
+    site = Site { latitude: rng.float() * 180.0 - 90.0, longitude: rng.float() * 360.0 - 180.0 }
+    sun = sun_position(when, site) else panic("the time and the site are in range")
+    if sun.elevation < lowest { continue }
+
+    actual = reference.sun(when, site.latitude, site.longitude, air)
+    error = reference.separation((sun.azimuth, sun.elevation), actual)
+    expect error.is_finite()
+    worst = max(worst, error)
+  }
+
+  worst
+}
+
+// These two tests are the source of the README's table of accuracy.
+test "in standard air, the sun is within 0.012° of the reference at any time and place" {
+  expect worst_error(0.0, Air {}) < 0.012
+}
+
+test "the weather matters less as the sun climbs" {
+  air = each(
+    Air { hectopascals: 750.0, celsius: 45.0 },
+    Air { hectopascals: 1040.0, celsius: -10.0 },
+  )
+  expect worst_error(2.0, air) < 0.12
+  expect worst_error(10.0, air) < 0.04
+  expect worst_error(30.0, air) < 0.02
 }
