@@ -1,0 +1,84 @@
+// A mirror's two motors. One turns it about the vertical, and the other tilts it.
+
+import ./optics { Direction }
+
+// The two motor angles in degrees, which are the way that the mirror faces. Azimuth is clockwise
+// from true north. Elevation is 0 when it faces the horizon, 90 when it faces up, and more than
+// that once it has tipped over backward.
+pub data Pose { azimuth: F64, elevation: F64 }
+
+// How far one motor can go, in degrees. Both ends are allowed.
+pub data Travel { min: F64, max: F64 }
+
+// Azimuth has to lie within -720 to 720, and elevation within -90 to 180. Travel that passes north
+// is written like -100 to 100, or 260 to 460.
+pub data Limits { azimuth: Travel, elevation: Travel }
+
+pub fn Limits.is_valid(self) -> Bool {
+  -720.0 <= @azimuth.min <= @azimuth.max <= 720.0
+    and -90.0 <= @elevation.min <= @elevation.max <= 180.0
+}
+
+pub spec fn is_reachable(pose: Pose, limits: Limits) -> Bool {
+  limits.azimuth.min <= pose.azimuth <= limits.azimuth.max
+    and limits.elevation.min <= pose.elevation <= limits.elevation.max
+}
+
+pub fn Pose.normal(self) -> Direction { optics.toward(@azimuth, @elevation) }
+
+fn Travel.has(self, angle: F64) -> Bool { @min <= angle <= @max }
+
+pub fn Travel.middle(self) -> F64 { (@min + @max) / 2.0 }
+
+// Returns the same facing, reached by turning halfway round and tipping over backward.
+fn Pose.tipped_over(self) -> Pose {
+  Pose { azimuth: @azimuth + 180.0, elevation: 180.0 - @elevation }
+}
+
+// Three turns either way cover all valid travel, from any azimuth between -180 and 360.
+const whole_turns = [-1080.0, -720.0, -360.0, 0.0, 360.0, 720.0, 1080.0]
+
+// Returns a pose within the limits that faces the same way as `wanted`, or none if there isn't one.
+// `bearing` is the receiver's azimuth. Both it and the wanted azimuth are from -180 to 180.
+pub fn reach(wanted: Pose, limits: Limits, bearing: F64) -> Pose? {
+  claim if result is some(pose) { is_reachable(pose, limits) }
+
+  // It never settles for a pose that's only near, and never overlooks one that's right.
+  spec tipped = Pose { azimuth: wanted.azimuth + 180.0, elevation: 180.0 - wanted.elevation }
+  claim if result is some(pose) { is_turn_of(pose, wanted) or is_turn_of(pose, tipped) }
+  claim if result is none {
+    not can_turn_to(wanted, limits) and not can_turn_to(tipped, limits)
+  }
+
+  turn_to(wanted, limits, bearing) else turn_to(wanted.tipped_over(), limits, bearing + 180.0)
+}
+
+spec fn is_turn_of(pose: Pose, wanted: Pose) -> Bool {
+  pose.elevation == wanted.elevation
+    and any turns in -3..=3 { pose.azimuth == wanted.azimuth + 360.0 * F64(turns) }
+}
+
+spec fn can_turn_to(wanted: Pose, limits: Limits) -> Bool {
+  any turns in -3..=3 {
+    is_reachable(Pose { ..wanted, azimuth: wanted.azimuth + 360.0 * F64(turns) }, limits)
+  }
+}
+
+// Adds whole turns to the azimuth, to bring a pose within the limits.
+fn turn_to(wanted: Pose, limits: Limits, bearing: F64) -> Pose? {
+  if not limits.elevation.has(wanted.elevation) { return none }
+
+  // A motor with more than a turn of travel may have a choice. A tracking mirror swings to either
+  // side of the receiver's bearing, so staying near that saves it from unwinding during the day.
+  home = bearing + 360.0 * ((limits.azimuth.middle() - bearing) / 360.0).round()
+
+  var best: F64? = none
+  for turn in whole_turns {
+    azimuth = wanted.azimuth + turn
+    if not limits.azimuth.has(azimuth) { continue }
+    if best is some(other) and (other - home).abs() <= (azimuth - home).abs() { continue }
+    best = azimuth
+  }
+
+  Pose { ..wanted, azimuth: try best }
+}

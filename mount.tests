@@ -1,0 +1,44 @@
+fn pose(azimuth: F64, elevation: F64) -> Pose { Pose { azimuth, elevation } }
+
+fn turning(min: F64, max: F64) -> Limits {
+  Limits { azimuth: Travel { min, max }, elevation: Travel { min: 0.0, max: 90.0 } }
+}
+
+test "an azimuth is given in the motor's own range" {
+  expect reach(pose(-170.0, 40.0), turning(90.0, 270.0), 180.0) == pose(190.0, 40.0)
+  expect reach(pose(-10.0, 40.0), turning(-100.0, 100.0), 0.0) == pose(-10.0, 40.0)
+  expect reach(pose(10.0, 40.0), turning(260.0, 460.0), 0.0) == pose(370.0, 40.0)
+  expect reach(pose(0.0, 40.0), turning(-720.0, -700.0), 0.0) == pose(-720.0, 40.0)
+}
+
+test "the ends of travel can be reached, and nothing past them" {
+  limits = turning(-100.0, 100.0)
+  end = each(pose(-100.0, 0.0), pose(100.0, 90.0))
+  expect reach(end, limits, 0.0) == end
+  expect reach(pose(each(-100.000001, 100.000001), 40.0), limits, 0.0) is none
+  expect reach(pose(0.0, -0.000001), limits, 0.0) is none
+}
+
+test "a motor with travel to spare doesn't unwind as it passes the receiver's bearing" {
+  expect reach(pose(179.0, 40.0), turning(-270.0, 270.0), 170.0) == pose(179.0, 40.0)
+  expect reach(pose(-179.0, 40.0), turning(-270.0, 270.0), 170.0) == pose(181.0, 40.0)
+  expect reach(pose(1.0, 40.0), turning(0.0, 540.0), 10.0) == pose(361.0, 40.0)
+  expect reach(pose(-1.0, 40.0), turning(0.0, 540.0), 10.0) == pose(359.0, 40.0)
+}
+
+test "a mirror tips over backward only when it has to" {
+  limits = Limits { ..turning(-100.0, 100.0), elevation: Travel { min: 0.0, max: 180.0 } }
+  expect reach(pose(95.0, 70.0), limits, 0.0) == pose(95.0, 70.0)
+  expect reach(pose(170.0, 70.0), limits, 0.0) == pose(-10.0, 110.0)
+  expect pose(170.0, 70.0).normal().dot(pose(-10.0, 110.0).normal()).is_near(1.0, 1e-12)
+}
+
+test "limits that are backward, too wide or not numbers aren't valid" {
+  expect turning(-720.0, 720.0).is_valid() and turning(5.0, 5.0).is_valid()
+  expect not turning(270.0, 90.0).is_valid()
+  expect not turning(each(-721.0, F64.nan()), 0.0).is_valid()
+  expect not turning(0.0, each(721.0, F64.nan())).is_valid()
+
+  (min, max) = each((-91.0, 0.0), (0.0, 181.0), (50.0, 40.0), (F64.nan(), 0.0), (0.0, F64.nan()))
+  expect not Limits { ..turning(0.0, 1.0), elevation: Travel { min, max } }.is_valid()
+}
