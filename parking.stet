@@ -1,0 +1,89 @@
+// Chooses a pose for a mirror that isn't tracking. It still reflects, so lying flat isn't always
+// safe: a mirror that's parked because its aim is just past a limit could be shining just past the
+// receiver.
+
+import ./mount { Limits, Pose, is_reachable }
+import ./optics { Direction }
+
+// What's known of the sunlight.
+pub type Light = dark | from(Direction) | unknown
+
+// The cosine of 15°, which is how far a parked mirror's beam has to stay from the tower's center
+// line. That leaves room for the tower's width, the beam's spread and the air near the horizon.
+const max_closeness = 0.9659258262890683
+
+// The poses to try, best first: the flattest, since that's best in wind, and then the least turn
+// from the middle of travel. One that's past a limit stands for the pose at that limit.
+const elevations = [90.0, 70.0, 45.0, 20.0, 0.0, 110.0, 135.0, 160.0, 180.0]
+const swings = [0.0, 45.0, -45.0, 90.0, -90.0, 135.0, -135.0, 180.0, -180.0]
+
+// Returns the usual parking pose, which is as nearly face up as the limits allow.
+pub fn stow(limits: Limits) -> Pose {
+  proved require limits.is_valid()
+  claim is_reachable(result, limits)
+
+  nearest_pose(limits, 0.0, 90.0)
+}
+
+// Returns the best pose that keeps the beam clear of the tower, and true. If it finds none, it
+// returns the one that comes nearest to doing so, and false.
+pub fn choose(limits: Limits, light: Light, receiver: Direction) -> (Pose, Bool) {
+  proved require limits.is_valid()
+  claim is_reachable(result.0, limits)
+  claim if result.1 { closeness(result.0, light, receiver) <= max_closeness }
+  claim if light is :dark { result.1 and result.0 == stow(limits) }
+
+  var best = stow(limits)
+  var least = closeness(best, light, receiver)
+  if least <= max_closeness { return (best, true) }
+
+  for elevation in elevations {
+    for swing in swings {
+      pose = nearest_pose(limits, swing, elevation)
+      near = closeness(pose, light, receiver)
+      if near <= max_closeness { return (pose, true) }
+      if near < least { (best, least) = (pose, near) }
+    }
+  }
+
+  (best, false)
+}
+
+fn nearest_pose(limits: Limits, swing: F64, elevation: F64) -> Pose {
+  proved require limits.is_valid()
+
+  Pose {
+    azimuth: (limits.azimuth.middle() + swing).clamp(limits.azimuth.min, limits.azimuth.max),
+    elevation: elevation.clamp(limits.elevation.min, limits.elevation.max),
+  }
+}
+
+const no_beam = -1.0
+
+// Returns the cosine of the least angle that there can be between the beam and the tower, which is
+// taken to be a line straight down from the receiver.
+fn closeness(pose: Pose, light: Light, receiver: Direction) -> F64 {
+  match light {
+    :dark => no_beam
+    :from(sun) =>
+      beam_closeness(optics.reflection(sun, pose.normal()) else return no_beam, receiver)
+    :unknown => front_closeness(pose.normal(), receiver)
+  }
+}
+
+fn beam_closeness(beam: Direction, receiver: Direction) -> F64 {
+  // How much of the beam goes along the ground toward the tower.
+  forward = beam.xy().dot(receiver.xy().normalize_or_zero())
+
+  is_beside_tower = forward > 0.0 and beam.z * receiver.xy().length() < forward * receiver.z
+  if is_beside_tower { return (forward * forward + beam.z * beam.z).sqrt() }
+
+  // Otherwise it's nearest to one end of the line.
+  max(beam.dot(receiver), -beam.z)
+}
+
+// Wherever the sun is, a beam leaves by the mirror's front, so a tower that's behind it is safe.
+fn front_closeness(normal: Direction, receiver: Direction) -> F64 {
+  ahead = max(normal.dot(receiver), -normal.z)
+  if ahead >= 0.0 { 1.0 } else { (1.0 - ahead * ahead).sqrt() }
+}

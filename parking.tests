@@ -1,0 +1,84 @@
+import random
+import vectors { vec3 }
+import ./mount { Travel }
+import ./optics { toward }
+
+fn limits(azimuth: (F64, F64), elevation: (F64, F64)) -> Limits {
+  Limits {
+    azimuth: Travel { min: azimuth.0, max: azimuth.1 },
+    elevation: Travel { min: elevation.0, max: elevation.1 },
+  }
+}
+
+const free = limits((0.0, 360.0), (0.0, 90.0))
+const face_up = Pose { azimuth: 180.0, elevation: 90.0 }
+
+// Returns the least angle in degrees from the beam to points all down the tower, by trying each.
+fn degrees_from_tower(pose: Pose, sun: Direction, receiver: Direction) -> F64 {
+  beam = optics.reflection(sun, pose.normal()) else return 180.0
+  var least = 180.0
+  for step in 0..300 {
+    point = receiver - vec3(0.0, 0.0, F64(step) / 100.0)
+    least = min(least, beam.cross(point).length().atan2(beam.dot(point)).to_degrees())
+  }
+
+  least
+}
+
+test "a mirror parks face up, or as nearly as it can" {
+  south = toward(180.0, 20.0)
+  expect choose(free, each(Light.dark, Light.from(toward(180.0, 60.0))), south) == (face_up, true)
+  expect stow(limits((-100.0, 40.0), (5.0, 80.0))) == Pose { azimuth: -30.0, elevation: 80.0 }
+}
+
+test "it tilts away if lying flat would light the receiver, or the tower under it" {
+  (sun, receiver) = (toward(90.0, each(30.0, 10.0)), toward(270.0, 30.0))
+  expect degrees_from_tower(face_up, sun, receiver) < 1.0
+
+  (pose, is_clear) = choose(free, :from(sun), receiver)
+  expect is_clear and degrees_from_tower(pose, sun, receiver) >= 15.0
+}
+
+test "a receiver that's straight overhead is avoided too" {
+  overhead = vec3(0.0, 0.0, 1.0)
+  expect choose(free, :from(overhead), overhead) == (Pose { ..face_up, elevation: 70.0 }, true)
+}
+
+test "when the sun could be anywhere, the mirror turns its back on the tower" {
+  receiver = toward(180.0, 20.0)
+  (pose, is_clear) = choose(free, :unknown, receiver)
+  expect is_clear and pose == Pose { azimuth: 360.0, elevation: 45.0 }
+  expect choose(limits((90.0, 270.0), (0.0, 90.0)), :unknown, receiver) == (face_up, false)
+}
+
+test "a mirror that can barely move does its best, and says that it isn't enough" {
+  stuck = limits((90.0, 90.0), (86.0, 90.0))
+  (pose, is_clear) = choose(stuck, :from(toward(90.0, 30.0)), toward(270.0, 30.0))
+  expect not is_clear and pose.elevation == 86.0
+}
+
+test "a beam that's called clear is 15° from every part of the tower" {
+  var rng = random.new(2), moved = 0
+  for round in 0..4000 {
+    sun = toward(rng.float() * 360.0, rng.float() * 90.0)
+    receiver = toward(rng.float() * 360.0, rng.float() * 110.0 - 20.0)
+    start = rng.float() * 360.0
+    travel = limits((start, start + rng.float() * 360.0), (0.0, 10.0 + rng.float() * 170.0))
+
+    (pose, is_clear) = choose(travel, if round % 2 == 0 { :from(sun) } else { :unknown }, receiver)
+    if not is_clear { continue }
+    expect degrees_from_tower(pose, sun, receiver) >= 15.0 - 1e-9
+    if pose != stow(travel) { moved += 1 }
+  }
+
+  expect moved > 500
+}
+
+test "a mirror that can turn a quarter circle and tilt fully always finds a clear pose" {
+  var rng = random.new(3)
+  for _ in 0..20_000 {
+    sun = toward(rng.float() * 360.0, rng.float() * 90.0)
+    receiver = toward(rng.float() * 360.0, rng.float() * 90.0)
+    expect choose(limits((0.0, 90.0), (0.0, 90.0)), :from(sun), receiver).1
+  }
+}
