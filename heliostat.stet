@@ -1,5 +1,159 @@
 // Aims the mirrors of a solar tower plant. The firmware owns the clock and the motors.
 
-import ./sun
+import ./mount { Limits, Pose, is_reachable }
+import ./optics { Direction, Position, is_within }
+import ./parking { Light }
+import ./sun { Site, SunPosition, is_supported_time, sun_position }
 
+// A panic would stop the firmware with its mirror wherever it was. For the same reason, no export
+// has a `require` or a ranged parameter, and bad input is answered by parking.
 must not panic
+
+// What to do with the mirror. It's on target once its motors are at the angles in `track`.
+pub type Command = track(Pose) | park(Parking)
+
+pub data Parking {
+  reason: Reason,
+  // Where to send the motors. It's absent only for bad_limits, when no angle is known to be safe.
+  pose: Pose?,
+  // False if the library can't make sure that the parked mirror's light stays off the tower.
+  is_beam_clear: Bool,
+}
+
+// Why to park. If several of these apply, the first is given.
+pub type Reason =
+  | bad_limits     // They're backward, out of range or not numbers.
+  | bad_position   // One is out of range or not a number, or the two are the same.
+  | bad_site       // The latitude or the longitude is out of range or not a number.
+  | bad_time       // It's outside the years 2000 to 2099.
+  | sun_down       // The middle of the sun isn't above the horizon.
+  | sun_too_low    // It's under 2° high, where the air bends its light unpredictably.
+  | grazing_light  // The mirror would have to be within 1° of edge-on to the sun.
+  | out_of_reach   // The aim is beyond the motors' travel.
+  // The angles didn't lead back to the receiver, which would be a fault in the library.
+  | failed_check
+
+// The lowest that the sun can be tracked, in degrees.
+const min_elevation = 2.0
+
+// The sun is surely hidden once it's this low, even from high ground and through unusual air.
+const dark_elevation = -3.0
+
+// How far rounding may move the beam, along each axis, for each meter that it travels.
+const max_drift = 1e-6
+
+// Returns the motor angles that put the mirror's light on the receiver, or an instruction to park.
+// The time is UTC, in seconds since 1970. Any input is safe to pass.
+export fn aim(
+  unix_seconds: Int,
+  site: Site,
+  mirror: Position,
+  receiver: Position,
+  limits: Limits,
+) -> Command {
+  spec sun_now = sun_position(unix_seconds, site)
+  spec line = optics.between(mirror, receiver)
+
+  // **On target.** The angles that are given send the light to the receiver.
+  claim if result is :track(pose) {
+    sun_now is some(sun)
+      and line is some(target)
+      and beam_at(pose, sun) is some(beam)
+      and is_within(beam, target, 1e-6)
+  }
+
+  // **Sun down.** A mirror never tracks a sun that's down or low.
+  claim if result is :track(_) { sun_now is some(sun) and sun.elevation >= 2.0 }
+
+  // **Travel.** No answer sends a motor past a limit, and there's a pose if the limits make sense.
+  claim match result {
+    :track(pose) => limits.is_valid() and is_reachable(pose, limits)
+    :park(park) => if park.pose is some(pose) {
+      is_reachable(pose, limits)
+    } else {
+      not limits.is_valid()
+    }
+  }
+
+  // **Parked light.** A beam that's called clear was judged by the real sun, or for any sun.
+  claim if result is :park(park) and park.is_beam_clear {
+    park.pose is some(pose) and line is some(target) and match sun_now {
+      some(sun) => sun.elevation < -3.0 or parking.is_clear(pose, :from(direction_of(sun)), target)
+      none => parking.is_clear(pose, :unknown, target)
+    }
+  }
+
+  // **True reasons.** Good input is never blamed, and nor is a sun that's high enough.
+  claim if result is :park(park) {
+    match park.reason {
+      :bad_limits => not limits.is_valid()
+      :bad_position => line is none
+      :bad_site => not site.is_valid()
+      :bad_time => not is_supported_time(unix_seconds)
+      :sun_down => sun_now is some(sun) and sun.elevation <= 0.0
+      :sun_too_low => sun_now is some(sun) and not (sun.elevation <= 0.0 or sun.elevation >= 2.0)
+      :grazing_light | :out_of_reach | :failed_check =>
+        sun_now is some(sun) and sun.elevation >= 2.0
+    }
+  }
+
+  claim terminates
+
+  if not limits.is_valid() {
+    return :park(Parking { reason: :bad_limits, pose: none, is_beam_clear: false })
+  }
+
+  target = optics.between(mirror, receiver) else return :park(Parking {
+    reason: :bad_position,
+    pose: parking.stow(limits),
+    is_beam_clear: false,
+  })
+
+  sun = sun_position(unix_seconds, site)
+    else return park(if site.is_valid() { :bad_time } else { :bad_site }, :unknown, target, limits)
+
+  pose = tracking_pose(sun, target, limits) catch reason {
+    light: Light = if sun.elevation < dark_elevation { :dark } else { :from(direction_of(sun)) }
+    return park(reason, light, target, limits)
+  }
+
+  :track(pose)
+}
+
+fn tracking_pose(sun: SunPosition, target: Direction, limits: Limits) -> Pose fails Reason {
+  claim if succeeds {
+    is_on_target(result, sun, target) and is_reachable(result, limits)
+  }
+
+  if sun.elevation <= 0.0 { fail :sun_down }
+  if not (sun.elevation >= min_elevation) { fail :sun_too_low }
+
+  normal = optics.facing(direction_of(sun), target) else fail :grazing_light
+  wanted = Pose { azimuth: optics.azimuth_of(normal), elevation: optics.elevation_of(normal) }
+  pose = mount.reach(wanted, limits, optics.azimuth_of(target)) else fail :out_of_reach
+
+  // The trigonometry between a direction and its angles isn't proved, so it's checked each time.
+  if not is_on_target(pose, sun, target) { fail :failed_check }
+  pose
+}
+
+fn is_on_target(pose: Pose, sun: SunPosition, target: Direction) -> Bool {
+  claim result == (beam_at(pose, sun) is some(beam) and is_within(beam, target, 1e-6))
+
+  beam = beam_at(pose, sun) else return false
+  drift = (beam - target).abs()
+  drift.x <= max_drift and drift.y <= max_drift and drift.z <= max_drift
+}
+
+fn beam_at(pose: Pose, sun: SunPosition) -> Direction? {
+  optics.reflection(direction_of(sun), pose.normal())
+}
+
+fn direction_of(sun: SunPosition) -> Direction { optics.toward(sun.azimuth, sun.elevation) }
+
+fn park(reason: Reason, light: Light, target: Direction, limits: Limits) -> Command {
+  proved require limits.is_valid()
+
+  (pose, is_beam_clear) = parking.choose(limits, light, target)
+  :park(Parking { reason, pose, is_beam_clear })
+}

@@ -30,7 +30,7 @@ pub fn stow(limits: Limits) -> Pose {
 pub fn choose(limits: Limits, light: Light, receiver: Direction) -> (Pose, Bool) {
   proved require limits.is_valid()
   claim is_reachable(result.0, limits)
-  claim if result.1 { closeness(result.0, light, receiver) <= max_closeness }
+  claim if result.1 { is_clear(result.0, light, receiver) }
   claim if light is :dark { result.1 and result.0 == stow(limits) }
 
   var best = stow(limits)
@@ -47,6 +47,10 @@ pub fn choose(limits: Limits, light: Light, receiver: Direction) -> (Pose, Bool)
   }
 
   (best, false)
+}
+
+pub spec fn is_clear(pose: Pose, light: Light, receiver: Direction) -> Bool {
+  closeness(pose, light, receiver) <= max_closeness
 }
 
 fn nearest_pose(limits: Limits, swing: F64, elevation: F64) -> Pose {

@@ -1,0 +1,96 @@
+import time
+import ./mount { Travel }
+
+const nevada = Site { latitude: 38.24, longitude: -117.36 }
+const tower = Position { east: 0.0, north: 0.0, up: 150.0 }
+const north_mirror = Position { east: 0.0, north: 400.0, up: 0.0 }
+
+const free = Limits {
+  azimuth: Travel { min: 0.0, max: 360.0 },
+  elevation: Travel { min: 0.0, max: 90.0 },
+}
+
+fn at(when: Str) -> Int { (time.parse(when) else panic("a valid time")).seconds() }
+
+// Solar noon in Nevada on the shortest day, when the sun is due south and 28.3° high.
+fn noon() -> Int { at("2027-12-21T19:47:35Z") }
+
+fn reason(command: Command) -> Reason? {
+  if command is :park(park) { park.reason } else { none }
+}
+
+test "at noon, a mirror north of the tower faces south, between the sun and the receiver" {
+  :track(pose) = aim(noon(), nevada, north_mirror, tower, free) else panic("it should track")
+  expect pose.azimuth.is_near(180.0, 0.05)
+  expect pose.elevation.is_near((28.35 + 20.56) / 2.0, 0.05)
+}
+
+test "in the southern hemisphere, a mirror south of the tower faces north" {
+  atacama = Site { latitude: -22.77, longitude: -69.48 }
+  mirror = Position { ..north_mirror, north: -400.0 }
+  limits = Limits { ..free, azimuth: Travel { min: -90.0, max: 90.0 } }
+  command = aim(at("2027-06-21T16:39:45Z"), atacama, mirror, tower, limits)
+  :track(pose) = command else panic("it should track")
+  expect pose.azimuth.is_near(0.0, 0.05)
+  expect pose.elevation.is_near((43.81 + 20.56) / 2.0, 0.05)
+}
+
+test "at night it parks face up" {
+  pose = Pose { azimuth: 180.0, elevation: 90.0 }
+  expect aim(noon() + 12 * 3600, nevada, north_mirror, tower, free)
+    == :park(Parking { reason: :sun_down, pose, is_beam_clear: true })
+}
+
+test "a day goes from down to low to tracking, and back" {
+  var seen = List<Reason?>()
+  for minute in -720..720 {
+    seen.push(reason(aim(noon() + minute * 60, nevada, north_mirror, tower, free)))
+  }
+
+  seen.dedup()
+  expect seen == [:sun_down, :sun_too_low, none, :sun_too_low, :sun_down]
+}
+
+test "it tracks the midnight sun, and stays parked through the polar night" {
+  arctic = Site { latitude: 78.2, longitude: 15.6 }
+  offset = each(0..24) * 3600
+  expect aim(at("2027-06-21T00:00:00Z") + offset, arctic, north_mirror, tower, free) is :track(_)
+  expect reason(aim(noon() + offset, arctic, north_mirror, tower, free)) == :sun_down
+}
+
+test "an aim that's a hair past a limit parks far from that limit" {
+  :track(wanted) = aim(noon(), nevada, north_mirror, tower, free) else panic("it should track")
+  exact = Limits { ..free, elevation: Travel { min: 0.0, max: wanted.elevation } }
+  expect aim(noon(), nevada, north_mirror, tower, exact) == :track(wanted)
+
+  short = Limits { ..free, elevation: Travel { min: 0.0, max: wanted.elevation - 1e-9 } }
+  :park(park) = aim(noon(), nevada, north_mirror, tower, short) else panic("it should park")
+  expect park.reason == :out_of_reach and park.is_beam_clear
+  expect park.pose is some(pose) and (pose.azimuth - wanted.azimuth).abs() >= 40.0
+}
+
+test "a receiver that's directly away from the sun can't be lit" {
+  downhill = Position { east: 0.0, north: 400.0 + 88.0, up: -47.5 }
+  expect reason(aim(noon(), nevada, north_mirror, downhill, free)) == :grazing_light
+}
+
+test "each kind of bad input parks with its own reason" {
+  nan = F64.nan()
+  backward = Limits { ..free, azimuth: Travel { min: 270.0, max: 90.0 } }
+  expect aim(noon(), nevada, north_mirror, tower, backward)
+    == :park(Parking { reason: :bad_limits, pose: none, is_beam_clear: false })
+
+  expect aim(noon(), nevada, each(tower, Position { ..tower, east: nan }), tower, free)
+    == :park(Parking { reason: :bad_position, pose: parking.stow(free), is_beam_clear: false })
+
+  swapped = Site { latitude: nevada.longitude, longitude: nevada.latitude }
+  expect reason(aim(noon(), swapped, north_mirror, tower, free)) == :bad_site
+  expect reason(aim(each(0, noon() * 1000), nevada, north_mirror, tower, free)) == :bad_time
+}
+
+test "the last check refuses a pose that's a thousandth of a degree out" {
+  (sun, target) = (SunPosition { azimuth: 180.0, elevation: 60.0 }, optics.toward(180.0, 20.0))
+  expect is_on_target(Pose { azimuth: 180.0, elevation: 40.0 }, sun, target)
+  expect not is_on_target(Pose { azimuth: 180.0, elevation: each(40.001, F64.nan()) }, sun, target)
+  expect not is_on_target(Pose { azimuth: 0.0, elevation: -40.0 }, sun, target)
+}
