@@ -1,0 +1,167 @@
+// Tries the rules in NOTES.md on plants all over the world. The sun comes from the reference, and
+// the rays are traced here, so that a mistake in the library's own geometry can't hide itself.
+
+import random { Rng }
+import vectors { Vec3, vec3 }
+import /heliostat { Command, aim }
+import /mount { Limits, Pose, Travel }
+import /optics { Position }
+import /reference
+import /sun { Site, first_time }
+
+data Scene { time: Int, site: Site, mirror: Position, receiver: Position }
+
+fn uniform(edit rng: Rng, low: F64, high: F64) -> F64 { low + rng.float() * (high - low) }
+
+// Some of the mirrors are on slopes above the receiver.
+fn any_position(edit rng: Rng, reach: F64) -> Position {
+  Position {
+    east: uniform(edit rng, -reach, reach),
+    north: uniform(edit rng, -reach, reach),
+    up: uniform(edit rng, 0.0, 250.0),
+  }
+}
+
+fn any_scene(edit rng: Rng) -> Scene {
+  Scene {
+    time: first_time + rng.below(36_525) * 86_400 + rng.below(86_400),
+    site: Site {
+      latitude: uniform(edit rng, -90.0, 90.0),
+      longitude: uniform(edit rng, -180.0, 180.0),
+    },
+    mirror: any_position(edit rng, if rng.below(2) == 0 { 100.0 } else { 1500.0 }),
+    receiver: any_position(edit rng, 50.0),
+  }
+}
+
+fn any_travel(edit rng: Rng, low: F64, high: F64) -> Travel {
+  (a, b) = (uniform(edit rng, low, high), uniform(edit rng, low, high))
+  Travel { min: min(a, b), max: max(a, b) }
+}
+
+fn any_limits(edit rng: Rng) -> Limits {
+  Limits {
+    azimuth: any_travel(edit rng, -720.0, 720.0),
+    elevation: any_travel(edit rng, -90.0, 180.0),
+  }
+}
+
+const unlimited = Limits {
+  azimuth: Travel { min: 0.0, max: 360.0 },
+  elevation: Travel { min: -90.0, max: 90.0 },
+}
+
+fn Scene.command(self, limits: Limits) -> Command { aim(@time, @site, @mirror, @receiver, limits) }
+
+fn Scene.sun(self) -> (F64, F64) { reference.sun(@time, @site.latitude, @site.longitude) }
+
+// These vectors are north, east and down, unlike the library's.
+fn ray(angles: (F64, F64)) -> Vec3<F64> {
+  (azimuth, zenith) = (angles.0.to_radians(), (90.0 - angles.1).to_radians())
+  vec3(zenith.sin() * azimuth.cos(), zenith.sin() * azimuth.sin(), -zenith.cos())
+}
+
+fn degrees_between(a: Vec3<F64>, b: Vec3<F64>) -> F64 {
+  a.cross(b).length().atan2(a.dot(b)).to_degrees()
+}
+
+// Returns the line from the mirror to the tower, `depth` meters under the receiver.
+fn Scene.to_tower(self, depth: F64) -> Vec3<F64> {
+  vec3(
+    @receiver.north - @mirror.north,
+    @receiver.east - @mirror.east,
+    @mirror.up - @receiver.up + depth,
+  )
+}
+
+// Returns the degrees by which the beam misses that point, or 180 if the mirror's front is unlit.
+fn Scene.miss(self, pose: Pose, depth: F64) -> F64 {
+  (falling, normal) = (-ray(@sun()), ray((pose.azimuth, pose.elevation)))
+  if falling.dot(normal) >= 0.0 { return 180.0 }
+  degrees_between(falling - normal * (2.0 * falling.dot(normal)), @to_tower(depth))
+}
+
+fn can_face(limits: Limits, azimuth: F64, elevation: F64) -> Bool {
+  limits.elevation.min <= elevation <= limits.elevation.max
+    and (azimuth - limits.azimuth.min).floor_mod(360.0) <= limits.azimuth.max - limits.azimuth.min
+}
+
+test "a mirror that's on target lights the receiver, in either hemisphere and any season" {
+  var rng = random.new(4), tracked = Map<(Bool, Int), Int>()
+  for _ in 0..60_000 {
+    scene = any_scene(edit rng)
+    :track(pose) = scene.command(any_limits(edit rng)) else continue
+    expect scene.sun().1 > 1.988 and scene.miss(pose, 0.0) < 0.012
+
+    month = (scene.time - first_time) / 2_629_746 % 12
+    tracked.increment((scene.site.latitude > 0.0, month))
+  }
+
+  expect tracked.size == 24 and tracked.all((_, count) => count > 100)
+}
+
+test "with free motors, only a low or grazing sun parks a mirror" {
+  var rng = random.new(5)
+  for _ in 0..60_000 {
+    scene = any_scene(edit rng)
+    :park(park) = scene.command(unlimited) else continue
+    expect match park.reason {
+      :sun_down => scene.sun().1 < 0.012
+      :sun_too_low => -0.012 < scene.sun().1 < 2.012
+      :grazing_light => degrees_between(ray(scene.sun()), scene.to_tower(0.0)) > 177.988
+      else => false
+    }
+  }
+}
+
+test "limits park a mirror exactly when it can't face the right way" {
+  var rng = random.new(6)
+  for _ in 0..60_000 {
+    (scene, limits) = (any_scene(edit rng), any_limits(edit rng))
+    :track(wanted) = scene.command(unlimited) else continue
+    can_reach = can_face(limits, wanted.azimuth, wanted.elevation)
+      or can_face(limits, wanted.azimuth - 180.0, 180.0 - wanted.elevation)
+
+    match scene.command(limits) {
+      :track(_) => expect can_reach
+      :park(park) => expect park.reason == :out_of_reach and not can_reach
+    }
+  }
+}
+
+test "a parked mirror that's called clear doesn't light the tower, even if the clock is lost" {
+  var rng = random.new(7), checked = 0
+  for _ in 0..20_000 {
+    (scene, limits) = (any_scene(edit rng), any_limits(edit rng))
+    if scene.sun().1 < -0.5 { continue }
+
+    for told in [scene, Scene { ..scene, time: 0 }] {
+      :park(park) = told.command(limits) else continue
+      if not park.is_beam_clear { continue }
+      pose = park.pose else panic("the limits are valid")
+      for depth in [0.0, 10.0, 50.0, 100.0, 250.0] { expect scene.miss(pose, depth) > 14.98 }
+      checked += 1
+    }
+  }
+
+  expect checked > 5000
+}
+
+test "one wild number among good ones never gives a false aim" (wild: F64, field: u8, seed: u16) {
+  var rng = random.new(seed), scene = any_scene(edit rng), limits = unlimited
+  match field % 8 {
+    0 => scene.site.latitude = wild
+    1 => scene.site.longitude = wild
+    2 => scene.mirror.east = wild
+    3 => scene.receiver.up = wild
+    4 => limits.azimuth.min = wild
+    5 => limits.azimuth.max = wild
+    6 => limits.elevation.min = wild
+    else => limits.elevation.max = wild
+  }
+
+  match scene.command(limits) {
+    :track(pose) => expect scene.miss(pose, 0.0) < 0.012
+    :park(park) => expect park.reason != :failed_check
+  }
+}
