@@ -10,7 +10,8 @@ import ./sun { Site, SunPosition, is_supported_time, sun_position }
 must not panic
 
 // What to do with the mirror. It's on target once its motors are at the angles in `track`.
-pub type Command = track(Pose) | park(Parking)
+// `park` comes first, so that a command which C has only zeroed doesn't say to track.
+pub type Command = park(Parking) | track(Pose)
 
 pub data Parking {
   reason: Reason,

@@ -1,0 +1,30 @@
+// One mirror's firmware, with simulated motors. The caller owns the clock.
+#ifndef CONTROLLER_H
+#define CONTROLLER_H
+
+#include "heliostat.h"
+
+// How often a controller asks the library for a new command.
+enum { TICK_SECONDS = 5 };
+
+typedef enum { ON_TARGET, TURNING, PARKED } State;
+
+typedef struct {
+  heliostat_Site site;
+  heliostat_Position mirror;
+  heliostat_Position receiver;
+  heliostat_Limits limits;
+
+  heliostat_Pose motors;      // Where the motors are now.
+  heliostat_Command command;  // The library's latest answer.
+  State state;
+} Controller;
+
+// Asks the library what to do at `now`, and runs the motors for one tick.
+void controller_tick(Controller *controller, int64_t now);
+
+// Traces a ray off the mirror as its motors stand, and returns how many meters from the receiver's
+// center it passes. Returns infinity if no light goes that way.
+double controller_miss(const Controller *controller, int64_t now);
+
+#endif

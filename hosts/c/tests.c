@@ -1,0 +1,133 @@
+// Tests the built library through its C header, and the controller that calls it.
+#include <math.h>
+#include <stdio.h>
+#include <stdlib.h>
+
+#include "controller.h"
+
+#define EXPECT(condition)                                     \
+  do {                                                        \
+    if (!(condition)) {                                       \
+      printf("tests.c:%d: FAILED: %s\n", __LINE__, #condition); \
+      exit(1);                                                \
+    }                                                         \
+  } while (0)
+
+enum { HOUR = 3600, DAY = 24 * HOUR };
+
+// 2027-12-21 19:47:35 UTC, which is solar noon at the site in Nevada.
+static const int64_t NOON = 1829418455;
+
+static const Controller NEVADA = {
+    .site = {.latitude = 38.24, .longitude = -117.36},
+    .mirror = {.east = 0, .north = 400, .up = 0},
+    .receiver = {.east = 0, .north = 0, .up = 150},
+    .limits = {.azimuth = {.min = 0, .max = 360}, .elevation = {.min = 0, .max = 90}},
+    .motors = {.azimuth = 180, .elevation = 90},
+};
+
+static void run(Controller *controller, int64_t from, int64_t to) {
+  for (int64_t now = from; now <= to; now += TICK_SECONDS) controller_tick(controller, now);
+}
+
+static bool is_parked_for(const Controller *controller, heliostat_Reason reason) {
+  return controller->state == PARKED && controller->command.park.reason == reason;
+}
+
+static void test_the_sun_matches_nrels_example(void) {
+  heliostat_Site golden = {.latitude = 39.742476, .longitude = -105.1786};
+  heliostat_SunPositionOrNone sun = heliostat_sun_position(1066419030, &golden);
+  EXPECT(sun.is_some && fabs(sun.value.azimuth - 194.34024) < 0.01);
+  EXPECT(fabs(sun.value.elevation - 39.88838) < 0.01);
+  EXPECT(!heliostat_sun_position(0, &golden).is_some);
+}
+
+static void test_a_zeroed_command_says_to_park(void) {
+  heliostat_Command command = {0};
+  EXPECT(command.kind == heliostat_Command_park && !command.park.pose.is_some);
+}
+
+static void test_a_mirror_is_on_target_only_once_it_has_turned(void) {
+  Controller controller = NEVADA;
+  controller_tick(&controller, NOON - 600);
+  EXPECT(controller.state == TURNING && controller_miss(&controller, NOON - 600) > 100);
+
+  run(&controller, NOON - 600, NOON);
+  EXPECT(controller.state == ON_TARGET && controller_miss(&controller, NOON) < 1e-6);
+  EXPECT(fabs(controller.motors.azimuth - 180) < 0.05);
+  EXPECT(fabs(controller.motors.elevation - 24.45) < 0.05);
+
+  run(&controller, NOON, NOON + 8 * HOUR);
+  EXPECT(is_parked_for(&controller, heliostat_Reason_sun_down));
+  EXPECT(controller.motors.elevation == 90);
+}
+
+static void test_a_lost_clock_turns_the_mirror_from_the_tower(void) {
+  Controller controller = NEVADA;
+  run(&controller, NOON - 600, NOON);
+  run(&controller, 0, HOUR);
+  EXPECT(is_parked_for(&controller, heliostat_Reason_bad_time));
+  EXPECT(controller.command.park.is_beam_clear && controller_miss(&controller, NOON) > 100);
+}
+
+static void test_nonsense_parks_and_doesnt_crash(void) {
+  const double wild[] = {NAN, INFINITY, -INFINITY, 1e308, -1e308};
+  for (size_t i = 0; i < sizeof wild / sizeof *wild; i++) {
+    Controller site = NEVADA, position = NEVADA, limits = NEVADA;
+    site.site.longitude = position.receiver.up = limits.limits.elevation.max = wild[i];
+    run(&site, NOON, NOON + HOUR);
+    run(&position, NOON, NOON + HOUR);
+    run(&limits, NOON, NOON + HOUR);
+    EXPECT(is_parked_for(&site, heliostat_Reason_bad_site));
+    EXPECT(is_parked_for(&position, heliostat_Reason_bad_position));
+    EXPECT(is_parked_for(&limits, heliostat_Reason_bad_limits));
+    EXPECT(limits.motors.azimuth == 180 && limits.motors.elevation == 90);
+  }
+
+  const int64_t times[] = {INT64_MIN, heliostat_first_time - 1, heliostat_last_time + 1, INT64_MAX};
+  for (size_t i = 0; i < sizeof times / sizeof *times; i++) {
+    Controller clock = NEVADA;
+    controller_tick(&clock, times[i]);
+    EXPECT(clock.command.kind == heliostat_Command_park);
+    EXPECT(clock.command.park.reason == heliostat_Reason_bad_time);
+  }
+}
+
+// Runs a mirror with narrow travel for one day of each month.
+static void test_a_year_at(double latitude) {
+  Controller controller = NEVADA;
+  controller.site.latitude = latitude;
+  controller.limits = (heliostat_Limits){{.min = 150, .max = 220}, {.min = 15, .max = 90}};
+
+  long on_target = 0, out_of_reach = 0;
+  for (int month = 0; month < 12; month++) {
+    int64_t midnight = NOON - 12 * HOUR + month * 30 * DAY;
+    for (int64_t now = midnight; now < midnight + DAY; now += TICK_SECONDS) {
+      controller_tick(&controller, now);
+      EXPECT(controller.motors.azimuth >= 150 && controller.motors.azimuth <= 220);
+      EXPECT(controller.motors.elevation >= 15 && controller.motors.elevation <= 90);
+
+      if (controller.state == ON_TARGET) {
+        EXPECT(controller_miss(&controller, now + TICK_SECONDS) < 0.2);
+        on_target++;
+      } else if (controller.state == PARKED) {
+        // The receiver is 427 m away, and 15° at that distance is 110 m.
+        EXPECT(controller.command.park.is_beam_clear && controller_miss(&controller, now) > 110);
+        out_of_reach += is_parked_for(&controller, heliostat_Reason_out_of_reach);
+      }
+    }
+  }
+
+  EXPECT(on_target > 10000 && out_of_reach > 10000);
+}
+
+int main(void) {
+  test_the_sun_matches_nrels_example();
+  test_a_zeroed_command_says_to_park();
+  test_a_mirror_is_on_target_only_once_it_has_turned();
+  test_a_lost_clock_turns_the_mirror_from_the_tower();
+  test_nonsense_parks_and_doesnt_crash();
+  test_a_year_at(38.24);
+  test_a_year_at(-22.77);
+  puts("The C tests passed.");
+}
