@@ -1,5 +1,5 @@
 #!/bin/sh
-# Builds the library as firmware would use it, and runs the C caller's tests.
+# Builds the library as firmware would use it, and runs the C caller's tests and its demo.
 set -eu
 
 stet build --lib c --freestanding heliostat.stet -o dist/c
@@ -12,3 +12,22 @@ link() {
 
 link tests
 dist/tests
+
+link demo
+dist/demo > dist/day.txt
+for status in "sun down" "sun too low" "ON TARGET" "out of reach"; do
+  grep -q "$status" dist/day.txt
+done
+
+# The demo fails if a beam misses, or a parked one isn't clear.
+for date in 2027-03-20 2027-06-21 2027-09-23 2027-12-21; do
+  for latitude in 38.24 0 -22.77 -90; do
+    dist/demo "$latitude" -69.48 "$date" > /dev/null
+  done
+done
+
+for arguments in "1" "91 0 2027-01-01" "0 nan 2027-01-01" "0 0 2027-02-30" "0 0 1999-12-31"; do
+  code=0
+  dist/demo $arguments 2> /dev/null || code=$?
+  test "$code" = 2
+done
