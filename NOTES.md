@@ -19,3 +19,19 @@
 5. A parked mirror doesn't shine on the tower. If the library can't make sure of that, it says so.
 6. Nonsense from the firmware gets an instruction to park and the reason, and never a crash.
 7. A mirror that can safely reach its target isn't parked.
+
+## Other rules
+- If several reasons to park apply, the first in `Reason`'s order is given, so bad input is reported
+  even at night.
+- Both ends of a motor's travel are allowed, and they may be equal.
+- Positions that are less than 1 mm apart count as the same.
+- With more than a turn of azimuth travel, the angle that's given is the one nearest the receiver's
+  bearing, so that the motor doesn't unwind as the mirror swings past it.
+- A mirror only tips over backward to track if it can't reach the aim upright.
+- The usual parking azimuth is the middle of its travel.
+- For parking, the tower is a line straight down from the receiver. Other poses are tried flattest
+  first, from a fixed set. If none is clear, the one that comes nearest to being clear is given.
+- A parked beam counts until the sun is 3° below the horizon.
+- With `bad_position` the tower can't be located, so the usual pose is given and never called clear.
+- The demo exits with 1 if a beam on target misses by over 4 m or a parked one isn't clear, and with
+  2 for bad arguments.
