@@ -3,7 +3,8 @@
 import ./mount { Limits, Pose, is_reachable }
 import ./optics { Direction, Position, is_within }
 import ./parking { Light }
-import ./sun { Site, SunPosition, is_supported_time, sun_position }
+import ./rules
+import ./sun { Site, SunPosition, sun_position }
 
 // A panic would stop the firmware with its mirror wherever it was. For the same reason, no export
 // has a `require` or a ranged parameter, and bad input is answered by parking.
@@ -68,11 +69,11 @@ export fn aim(
 
   // **Travel.** No answer sends a motor past a limit, and there's a pose if the limits make sense.
   claim match result {
-    :track(pose) => limits.is_valid() and is_reachable(pose, limits)
+    :track(pose) => rules.are_good_limits(limits) and is_reachable(pose, limits)
     :park(park) => if park.pose is some(pose) {
       is_reachable(pose, limits)
     } else {
-      not limits.is_valid()
+      not rules.are_good_limits(limits)
     }
   }
 
@@ -87,10 +88,10 @@ export fn aim(
   // **True reasons.** Good input is never blamed, and nor is a sun that's high enough.
   claim if result is :park(park) {
     match park.reason {
-      :bad_limits => not limits.is_valid()
-      :bad_position => line is none
-      :bad_site => not site.is_valid()
-      :bad_time => not is_supported_time(unix_seconds)
+      :bad_limits => not rules.are_good_limits(limits)
+      :bad_position => not rules.are_good_positions(mirror, receiver)
+      :bad_site => not rules.is_good_site(site)
+      :bad_time => not rules.is_good_time(unix_seconds)
       :sun_down => sun_now is some(sun) and sun.elevation <= 0.0
       :sun_too_low => sun_now is some(sun) and not (sun.elevation <= 0.0 or sun.elevation >= 2.0)
       :grazing_light | :out_of_reach | :failed_check =>
@@ -153,7 +154,7 @@ fn beam_at(pose: Pose, sun: SunPosition) -> Direction? {
 fn direction_of(sun: SunPosition) -> Direction { optics.toward(sun.azimuth, sun.elevation) }
 
 fn park(reason: Reason, light: Light, target: Direction, limits: Limits) -> Command {
-  proved require limits.is_valid()
+  proved require rules.are_good_limits(limits)
 
   (pose, is_beam_clear) = parking.choose(limits, light, target)
   :park(Parking { reason, pose, is_beam_clear })

@@ -88,6 +88,29 @@ test "each kind of bad input parks with its own reason" {
   expect reason(aim(each(0, noon() * 1000), nevada, north_mirror, tower, free)) == :bad_time
 }
 
+test "a mirror tracks at the far corners of the site, and 1 mm from the receiver" {
+  far = each(-100_000.0, 100_000.0)
+  corner = Position { east: far, north: far, up: -100_000.0 }
+  opposite = Position { east: -far, north: -far, up: 100_000.0 }
+  expect aim(noon(), nevada, corner, opposite, free) is :track(_)
+
+  ground = Position { ..tower, up: 0.0 }
+  expect aim(noon(), nevada, ground, Position { ..tower, up: 0.001 }, free) is :track(_)
+  expect reason(aim(noon(), nevada, ground, Position { ..tower, up: 0.000999 }, free))
+    == :bad_position
+}
+
+test "a mirror tracks on the date line and at the poles, with the widest limits" {
+  widest = Limits {
+    azimuth: Travel { min: -720.0, max: 720.0 },
+    elevation: Travel { min: -90.0, max: 180.0 },
+  }
+
+  (latitude, when) = each((90.0, "2027-06-21T00:00:00Z"), (-90.0, "2027-12-21T00:00:00Z"))
+  site = Site { latitude: each(latitude, 0.0), longitude: each(-180.0, 180.0) }
+  expect aim(at(when), site, north_mirror, tower, widest) is :track(_)
+}
+
 test "the last check refuses a pose that's a thousandth of a degree out" {
   (sun, target) = (SunPosition { azimuth: 180.0, elevation: 60.0 }, optics.toward(180.0, 20.0))
   expect is_on_target(Pose { azimuth: 180.0, elevation: 40.0 }, sun, target)

@@ -1,6 +1,7 @@
 // The geometry of a beam. A direction is a unit vector whose x is east, y is north and z is up.
 
 import vectors { Vec3, vec3 }
+import ./rules
 
 pub type Direction = Vec3<F64>
 
@@ -29,10 +30,11 @@ pub fn Position.is_valid(self) -> Bool {
 // Returns the direction from one point to another, or none if either is invalid or they're the
 // same.
 pub fn between(from: Position, to: Position) -> Direction? {
+  claim (result is not none) == rules.are_good_positions(from, to)
   claim if result is some(direction) { is_unit(direction) }
 
   // Going that way for the distance between the points leads to the second one.
-  spec gap = vec3(to.east - from.east, to.north - from.north, to.up - from.up)
+  spec gap = rules.gap(from, to)
   claim if result is some(direction) { is_within(direction * gap.length(), gap, 1e-9) }
 
   if not from.is_valid() or not to.is_valid() { return none }

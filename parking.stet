@@ -4,6 +4,7 @@
 
 import ./mount { Limits, Pose, is_reachable }
 import ./optics { Direction }
+import ./rules
 
 // What's known of the sunlight.
 pub type Light = dark | from(Direction) | unknown
@@ -19,7 +20,7 @@ const swings = [0.0, 45.0, -45.0, 90.0, -90.0, 135.0, -135.0, 180.0, -180.0]
 
 // Returns the usual parking pose, which is as nearly face up as the limits allow.
 pub fn stow(limits: Limits) -> Pose {
-  proved require limits.is_valid()
+  proved require rules.are_good_limits(limits)
   claim is_reachable(result, limits)
 
   nearest_pose(limits, 0.0, 90.0)
@@ -28,7 +29,7 @@ pub fn stow(limits: Limits) -> Pose {
 // Returns the best pose that keeps the beam clear of the tower, and true. If it finds none, it
 // returns the one that comes nearest to doing so, and false.
 pub fn choose(limits: Limits, light: Light, receiver: Direction) -> (Pose, Bool) {
-  proved require limits.is_valid()
+  proved require rules.are_good_limits(limits)
   claim is_reachable(result.0, limits)
   claim if result.1 { is_clear(result.0, light, receiver) }
   claim if light is :dark { result.1 and result.0 == stow(limits) }
@@ -54,7 +55,7 @@ pub spec fn is_clear(pose: Pose, light: Light, receiver: Direction) -> Bool {
 }
 
 fn nearest_pose(limits: Limits, swing: F64, elevation: F64) -> Pose {
-  proved require limits.is_valid()
+  proved require rules.are_good_limits(limits)
 
   Pose {
     azimuth: (limits.azimuth.middle() + swing).clamp(limits.azimuth.min, limits.azimuth.max),

@@ -2,6 +2,7 @@
 // Algorithms, 2nd edition, chapters 12, 16, 22 and 25. Angles are in degrees.
 
 import vectors { Vec3, vec3 }
+import ./rules
 
 // Where the plant is, in degrees. North and east are positive.
 pub data Site { latitude: F64, longitude: F64 }
@@ -15,14 +16,14 @@ pub data SunPosition { azimuth: F64, elevation: F64 }
 export const first_time = 946_684_800
 export const last_time = 4_102_444_799
 
-pub fn is_supported_time(unix_seconds: Int) -> Bool { first_time <= unix_seconds <= last_time }
+fn is_supported_time(unix_seconds: Int) -> Bool { first_time <= unix_seconds <= last_time }
 
 pub fn Site.is_valid(self) -> Bool { -90.0 <= @latitude <= 90.0 and -180.0 <= @longitude <= 180.0 }
 
 // Returns where the sun appears, or none if the time or the site is out of range. The time is UTC,
 // in seconds since 1970.
 export fn sun_position(unix_seconds: Int, site: Site) -> SunPosition? {
-  claim (result is not none) == (is_supported_time(unix_seconds) and site.is_valid())
+  claim (result is not none) == (rules.is_good_time(unix_seconds) and rules.is_good_site(site))
 
   if not is_supported_time(unix_seconds) or not site.is_valid() { return none }
 
