@@ -1,7 +1,7 @@
 // Aims the mirrors of a solar tower plant. The firmware owns the clock and the motors.
 
 import ./mount { Limits, Pose, is_reachable }
-import ./optics { Direction, Position, is_within }
+import ./optics { Direction, Position }
 import ./parking { Light }
 import ./rules
 import ./sun { Site, SunPosition, sun_position }
@@ -54,15 +54,10 @@ export fn aim(
   limits: Limits,
 ) -> Command {
   spec sun_now = sun_position(unix_seconds, site)
-  spec line = optics.between(mirror, receiver)
+  spec line = rules.line(mirror, receiver)
 
   // **On target.** The angles that are given send the light to the receiver.
-  claim if result is :track(pose) {
-    sun_now is some(sun)
-      and line is some(target)
-      and beam_at(pose, sun) is some(beam)
-      and is_within(beam, target, 1e-6)
-  }
+  claim if result is :track(pose) { sun_now is some(sun) and rules.lights(pose, sun, line) }
 
   // **Sun down.** A mirror never tracks a sun that's down or low.
   claim if result is :track(_) { sun_now is some(sun) and sun.elevation >= 2.0 }
@@ -79,9 +74,9 @@ export fn aim(
 
   // **Parked light.** A beam that's called clear was judged by the real sun, or for any sun.
   claim if result is :park(park) and park.is_beam_clear {
-    park.pose is some(pose) and line is some(target) and match sun_now {
-      some(sun) => sun.elevation < -3.0 or parking.is_clear(pose, :from(direction_of(sun)), target)
-      none => parking.is_clear(pose, :unknown, target)
+    park.pose is some(pose) and rules.are_good_positions(mirror, receiver) and match sun_now {
+      some(sun) => sun.elevation < -3.0 or parking.is_clear(pose, :from(rules.to_sun(sun)), line)
+      none => parking.is_clear(pose, :unknown, line)
     }
   }
 
@@ -124,7 +119,7 @@ export fn aim(
 
 fn tracking_pose(sun: SunPosition, target: Direction, limits: Limits) -> Pose fails Reason {
   claim if succeeds {
-    is_on_target(result, sun, target) and is_reachable(result, limits)
+    rules.lights(result, sun, target) and is_reachable(result, limits)
   }
 
   if sun.elevation <= 0.0 { fail :sun_down }
@@ -140,15 +135,18 @@ fn tracking_pose(sun: SunPosition, target: Direction, limits: Limits) -> Pose fa
 }
 
 fn is_on_target(pose: Pose, sun: SunPosition, target: Direction) -> Bool {
-  claim result == (beam_at(pose, sun) is some(beam) and is_within(beam, target, 1e-6))
+  claim result == rules.lights(pose, sun, target)
 
-  beam = beam_at(pose, sun) else return false
+  beam = optics.reflection(direction_of(sun), pose.normal()) else return false
   drift = (beam - target).abs()
+  prove identical(beam, rules.beam(rules.to_sun(sun), rules.front(pose)))
+  proof is_a_number(rules.to_sun(sun), rules.front(pose), target)
   drift.x <= max_drift and drift.y <= max_drift and drift.z <= max_drift
 }
 
-fn beam_at(pose: Pose, sun: SunPosition) -> Direction? {
-  optics.reflection(direction_of(sun), pose.normal())
+// A NaN gets past the test for a sun that's behind the mirror, but then spoils the beam.
+proof fn is_a_number(sun: Direction, normal: Direction, target: Direction) {
+  claim if rules.is_within(rules.beam(sun, normal), target, 1e-6) { not sun.dot(normal).is_nan() }
 }
 
 fn direction_of(sun: SunPosition) -> Direction { optics.toward(sun.azimuth, sun.elevation) }

@@ -1,17 +1,9 @@
 // The geometry of a beam. A direction is a unit vector whose x is east, y is north and z is up.
 
 import vectors { Vec3, vec3 }
-import ./rules
+import ./rules { is_unit, is_within }
 
 pub type Direction = Vec3<F64>
-
-pub spec fn is_unit(v: Direction) -> Bool {
-  is_within(v, vec3(0.0, 0.0, 0.0), 1.01) and (v.dot(v) - 1.0).abs() <= 1e-14
-}
-
-pub spec fn is_within(a: Vec3<F64>, b: Vec3<F64>, gap: F64) -> Bool {
-  (a.x - b.x).abs() <= gap and (a.y - b.y).abs() <= gap and (a.z - b.z).abs() <= gap
-}
 
 // A point in meters from the site's latitude and longitude, measured along true east, true north
 // and the vertical there.
@@ -31,7 +23,9 @@ pub fn Position.is_valid(self) -> Bool {
 // same.
 pub fn between(from: Position, to: Position) -> Direction? {
   claim (result is not none) == rules.are_good_positions(from, to)
-  claim if result is some(direction) { is_unit(direction) }
+  claim if result is some(direction) {
+    identical(direction, rules.line(from, to)) and is_unit(direction)
+  }
 
   // Going that way for the distance between the points leads to the second one.
   spec gap = rules.gap(from, to)
@@ -47,6 +41,8 @@ pub fn between(from: Position, to: Position) -> Direction? {
 
 // Returns the direction that's `azimuth` degrees clockwise from north, and `elevation` degrees up.
 pub fn toward(azimuth: F64, elevation: F64) -> Direction {
+  claim identical(result, rules.ray(azimuth, elevation))
+
   (around, up) = (azimuth.to_radians(), elevation.to_radians())
   vec3(around.sin() * up.cos(), around.cos() * up.cos(), up.sin())
 }
@@ -69,7 +65,7 @@ const min_glance = 0.017452406437283512
 pub fn facing(sun: Direction, receiver: Direction) -> Direction? {
   // The law of reflection sends the light to the receiver, whatever rounding does.
   claim if is_unit(sun) and is_unit(receiver) and result is some(normal) {
-    is_within(normal * (2.0 * sun.dot(normal)) - sun, receiver, 1e-9)
+    is_within(rules.beam(sun, normal), receiver, 1e-9)
   }
 
   sum = sun + receiver
@@ -100,6 +96,9 @@ proof fn reflects_along_axis(sun: F64, receiver: F64, length: F64, push: F64) {
 
 // Returns the way that light leaves a mirror which faces `normal`, or none if the sun is behind it.
 pub fn reflection(sun: Direction, normal: Direction) -> Direction? {
+  claim (result is none) == (sun.dot(normal) <= 0.0)
+  claim if result is some(beam) { identical(beam, rules.beam(sun, normal)) }
+
   along = sun.dot(normal)
   if along <= 0.0 { return none }
   normal * (2.0 * along) - sun
