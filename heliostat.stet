@@ -1,9 +1,9 @@
 // Aims the mirrors of a solar tower plant. The firmware owns the clock and the motors.
 
-import ./mount { Limits, Pose, is_reachable }
+import ./mount { Limits, Pose }
 import ./optics { Direction, Position }
 import ./parking { Light }
-import ./rules
+import ./rules { is_reachable }
 import ./sun { Site, SunPosition, sun_position }
 
 // A panic would stop the firmware with its mirror wherever it was. For the same reason, no export
@@ -80,18 +80,14 @@ export fn aim(
     }
   }
 
-  // **True reasons.** Good input is never blamed, and nor is a sun that's high enough.
-  claim if result is :park(park) {
-    match park.reason {
-      :bad_limits => not rules.are_good_limits(limits)
-      :bad_position => not rules.are_good_positions(mirror, receiver)
-      :bad_site => not rules.is_good_site(site)
-      :bad_time => not rules.is_good_time(unix_seconds)
-      :sun_down => sun_now is some(sun) and sun.elevation <= 0.0
-      :sun_too_low => sun_now is some(sun) and not (sun.elevation <= 0.0 or sun.elevation >= 2.0)
-      :grazing_light | :out_of_reach | :failed_check =>
-        sun_now is some(sun) and sun.elevation >= 2.0
-    }
+  // **First reason.** If there's any reason to park, the mirror parks and the first one is given.
+  spec due = rules.input_fault(unix_seconds, site, mirror, receiver, limits)
+    else if sun_now is some(sun) { rules.obstacle(sun, line, limits) } else { none }
+  claim if due is some(reason) { result is :park(park) and park.reason == reason }
+
+  // **No needless parking.** Otherwise it tracks, unless the right angles really fail their check.
+  claim if due is none and result is :park(park) {
+    park.reason == :failed_check and sun_now is some(sun) and rules.is_aim_faulty(sun, line)
   }
 
   claim terminates
@@ -120,6 +116,11 @@ export fn aim(
 fn tracking_pose(sun: SunPosition, target: Direction, limits: Limits) -> Pose fails Reason {
   claim if succeeds {
     rules.lights(result, sun, target) and is_reachable(result, limits)
+  }
+
+  claim match rules.obstacle(sun, target, limits) {
+    some(due) => fails reason and reason == due
+    none => succeeds or fails :failed_check and rules.is_aim_faulty(sun, target)
   }
 
   if sun.elevation <= 0.0 { fail :sun_down }

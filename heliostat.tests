@@ -88,6 +88,21 @@ test "each kind of bad input parks with its own reason" {
   expect reason(aim(each(0, noon() * 1000), nevada, north_mirror, tower, free)) == :bad_time
 }
 
+test "if several reasons to park apply, the first is given" {
+  night = noon() + 12 * 3600
+  nowhere = Site { ..nevada, latitude: 91.0 }
+  backward = Limits { ..free, azimuth: Travel { min: 270.0, max: 90.0 } }
+  expect reason(aim(0, nowhere, tower, tower, backward)) == :bad_limits
+  expect reason(aim(each(0, night), nowhere, tower, tower, free)) == :bad_position
+  expect reason(aim(each(0, night), nowhere, north_mirror, tower, free)) == :bad_site
+
+  // This mirror can reach nothing, and its receiver is directly away from the sun.
+  stuck = Limits { ..free, elevation: Travel { min: -90.0, max: -90.0 } }
+  (elevation, first) = each((0.0, Reason.sun_down), (1.99, :sun_too_low), (2.0, :grazing_light))
+  sun = SunPosition { azimuth: 180.0, elevation }
+  expect tracking_pose(sun, -direction_of(sun), stuck) fails found and found == first
+}
+
 test "a mirror tracks at the far corners of the site, and 1 mm from the receiver" {
   far = each(-100_000.0, 100_000.0)
   corner = Position { east: far, north: far, up: -100_000.0 }

@@ -1,6 +1,7 @@
 // A mirror's two motors. One turns it about the vertical, and the other tilts it.
 
 import ./optics { Direction }
+import ./rules { is_reachable }
 
 // The two motor angles in degrees, which are the way that the mirror faces. Azimuth is clockwise
 // from true north. Elevation is 0 when it faces the horizon, 90 when it faces up, and more than
@@ -17,11 +18,6 @@ pub data Limits { azimuth: Travel, elevation: Travel }
 pub fn Limits.is_valid(self) -> Bool {
   -720.0 <= @azimuth.min <= @azimuth.max <= 720.0
     and -90.0 <= @elevation.min <= @elevation.max <= 180.0
-}
-
-pub spec fn is_reachable(pose: Pose, limits: Limits) -> Bool {
-  limits.azimuth.min <= pose.azimuth <= limits.azimuth.max
-    and limits.elevation.min <= pose.elevation <= limits.elevation.max
 }
 
 pub fn Pose.normal(self) -> Direction { optics.toward(@azimuth, @elevation) }
@@ -44,24 +40,10 @@ pub fn reach(wanted: Pose, limits: Limits, bearing: F64) -> Pose? {
   claim if result is some(pose) { is_reachable(pose, limits) }
 
   // It never settles for a pose that's only near, and never overlooks one that's right.
-  spec tipped = Pose { azimuth: wanted.azimuth + 180.0, elevation: 180.0 - wanted.elevation }
-  claim if result is some(pose) { is_turn_of(pose, wanted) or is_turn_of(pose, tipped) }
-  claim if result is none {
-    not can_turn_to(wanted, limits) and not can_turn_to(tipped, limits)
-  }
+  claim if result is some(pose) { rules.faces_like(pose, wanted) }
+  claim (result is not none) == rules.can_face(wanted, limits)
 
   turn_to(wanted, limits, bearing) else turn_to(wanted.tipped_over(), limits, bearing + 180.0)
-}
-
-spec fn is_turn_of(pose: Pose, wanted: Pose) -> Bool {
-  pose.elevation == wanted.elevation
-    and any turns in -3..=3 { pose.azimuth == wanted.azimuth + 360.0 * F64(turns) }
-}
-
-spec fn can_turn_to(wanted: Pose, limits: Limits) -> Bool {
-  any turns in -3..=3 {
-    is_reachable(Pose { ..wanted, azimuth: wanted.azimuth + 360.0 * F64(turns) }, limits)
-  }
 }
 
 // Adds whole turns to the azimuth, to bring a pose within the limits.

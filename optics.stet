@@ -48,10 +48,16 @@ pub fn toward(azimuth: F64, elevation: F64) -> Direction {
 }
 
 // Returns a direction's azimuth, from -180 to 180 degrees.
-pub fn azimuth_of(direction: Direction) -> F64 { direction.x.atan2(direction.y).to_degrees() }
+pub fn azimuth_of(direction: Direction) -> F64 {
+  claim identical(result, rules.upright_pose(direction).azimuth)
+
+  direction.x.atan2(direction.y).to_degrees()
+}
 
 // Returns a direction's elevation, from -90 to 90 degrees.
 pub fn elevation_of(direction: Direction) -> F64 {
+  claim identical(result, rules.upright_pose(direction).elevation)
+
   direction.z.atan2(direction.xy().length()).to_degrees()
 }
 
@@ -63,6 +69,9 @@ const min_glance = 0.017452406437283512
 // halfway between the two. Returns none if they're so nearly opposite that the light would only
 // graze it.
 pub fn facing(sun: Direction, receiver: Direction) -> Direction? {
+  claim (result is none) == rules.is_grazing(sun, receiver)
+  claim if result is some(normal) { identical(normal, rules.halfway(sun, receiver)) }
+
   // The law of reflection sends the light to the receiver, whatever rounding does.
   claim if is_unit(sun) and is_unit(receiver) and result is some(normal) {
     is_within(rules.beam(sun, normal), receiver, 1e-9)

@@ -2,9 +2,9 @@
 // safe: a mirror that's parked because its aim is just past a limit could be shining just past the
 // receiver.
 
-import ./mount { Limits, Pose, is_reachable }
+import ./mount { Limits, Pose }
 import ./optics { Direction }
-import ./rules
+import ./rules { is_reachable }
 
 // What's known of the sunlight.
 pub type Light = dark | from(Direction) | unknown

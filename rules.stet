@@ -3,6 +3,7 @@
 // if the two were merged, one slip would change both the answer and the claim that judges it.
 
 import vectors { Vec3, vec3 }
+import ./heliostat { Reason }
 import ./mount { Limits, Pose }
 import ./optics { Direction, Position }
 import ./sun { Site, SunPosition }
@@ -67,4 +68,91 @@ pub spec fn beam(sun: Direction, normal: Direction) -> Direction {
 // for each kilometer that it travels.
 pub spec fn lights(pose: Pose, sun: SunPosition, receiver: Direction) -> Bool {
   to_sun(sun).dot(front(pose)) > 0.0 and is_within(beam(to_sun(sun), front(pose)), receiver, 1e-6)
+}
+
+// The sun and the receiver are within 2° of being opposite. The number is twice the sine of 1°.
+pub spec fn is_grazing(sun: Direction, receiver: Direction) -> Bool {
+  (sun + receiver).length() < 0.034904812874567024
+}
+
+pub spec fn halfway(a: Direction, b: Direction) -> Direction { (a + b) / (a + b).length() }
+
+pub spec fn upright_pose(normal: Direction) -> Pose {
+  opaque
+  Pose {
+    azimuth: normal.x.atan2(normal.y).to_degrees(),
+    elevation: normal.z.atan2(normal.xy().length()).to_degrees(),
+  }
+}
+
+// The upright pose that sends the sun's light to the receiver.
+pub spec fn aiming_pose(sun: SunPosition, receiver: Direction) -> Pose {
+  upright_pose(halfway(to_sun(sun), receiver))
+}
+
+pub spec fn is_reachable(pose: Pose, limits: Limits) -> Bool {
+  limits.azimuth.min <= pose.azimuth <= limits.azimuth.max
+    and limits.elevation.min <= pose.elevation <= limits.elevation.max
+}
+
+pub spec fn turned(pose: Pose, turns: Int) -> Pose {
+  Pose { ..pose, azimuth: pose.azimuth + 360.0 * F64(turns) }
+}
+
+pub spec fn tipped(pose: Pose) -> Pose {
+  Pose { azimuth: pose.azimuth + 180.0, elevation: 180.0 - pose.elevation }
+}
+
+pub spec fn is_turn_of(pose: Pose, wanted: Pose) -> Bool {
+  any turns in -3..=3 { pose == turned(wanted, turns) }
+}
+
+pub spec fn can_turn_to(wanted: Pose, limits: Limits) -> Bool {
+  any turns in -3..=3 { is_reachable(turned(wanted, turns), limits) }
+}
+
+// Those two look no further than three turns, since more would leave any valid travel.
+pub proof fn three_turns_are_enough(wanted: Pose, limits: Limits, turns: i32) {
+  require are_good_limits(limits), -180.0 <= wanted.azimuth <= 360.0
+
+  claim if is_reachable(turned(wanted, turns), limits) { -3 <= turns <= 3 }
+}
+
+pub spec fn faces_like(pose: Pose, wanted: Pose) -> Bool {
+  is_turn_of(pose, wanted) or is_turn_of(pose, tipped(wanted))
+}
+
+pub spec fn can_face(wanted: Pose, limits: Limits) -> Bool {
+  can_turn_to(wanted, limits) or can_turn_to(tipped(wanted), limits)
+}
+
+// Returns the first reason to park that the input gives, if any.
+pub spec fn input_fault(
+  unix_seconds: Int,
+  site: Site,
+  mirror: Position,
+  receiver: Position,
+  limits: Limits,
+) -> Reason? {
+  if not are_good_limits(limits) { return :bad_limits }
+  if not are_good_positions(mirror, receiver) { return :bad_position }
+  if not is_good_site(site) { return :bad_site }
+  if not is_good_time(unix_seconds) { return :bad_time }
+  none
+}
+
+// Returns the first reason to park a mirror whose input is good, if any.
+pub spec fn obstacle(sun: SunPosition, receiver: Direction, limits: Limits) -> Reason? {
+  if sun.elevation <= 0.0 { return :sun_down }
+  if not (sun.elevation >= 2.0) { return :sun_too_low }
+  if is_grazing(to_sun(sun), receiver) { return :grazing_light }
+  if not can_face(aiming_pose(sun, receiver), limits) { return :out_of_reach }
+  none
+}
+
+// The aim's own angles miss the receiver, which would take a fault in the trigonometry.
+pub spec fn is_aim_faulty(sun: SunPosition, receiver: Direction) -> Bool {
+  any pose: Pose {
+    faces_like(pose, aiming_pose(sun, receiver)) and not lights(pose, sun, receiver)
+  }
 }
