@@ -72,6 +72,11 @@ export fn aim(
     }
   }
 
+  // **No unwinding.** It tips over only if it has to, and takes the turn nearest the receiver.
+  claim if result is :track(pose) and sun_now is some(sun) {
+    rules.is_best_fit(pose, rules.aiming_pose(sun, line), limits, rules.upright_pose(line).azimuth)
+  }
+
   // **Parked light.** A beam that's called clear was judged by the real sun, or for any sun.
   claim if result is :park(park) and park.is_beam_clear {
     park.pose is some(pose) and rules.are_good_positions(mirror, receiver) and match sun_now {
@@ -116,6 +121,11 @@ export fn aim(
 fn tracking_pose(sun: SunPosition, target: Direction, limits: Limits) -> Pose fails Reason {
   claim if succeeds {
     rules.lights(result, sun, target) and is_reachable(result, limits)
+  }
+
+  spec bearing = rules.upright_pose(target).azimuth
+  claim if succeeds {
+    rules.is_best_fit(result, rules.aiming_pose(sun, target), limits, bearing)
   }
 
   claim match rules.obstacle(sun, target, limits) {

@@ -58,6 +58,37 @@ test "it tracks the midnight sun, and stays parked through the polar night" {
   expect reason(aim(noon() + offset, arctic, north_mirror, tower, free)) == :sun_down
 }
 
+test "with a turn and a half of travel, no mirror around the tower unwinds all day" {
+  around = (F64(each(0..24)) * 15.0 + 1.0).to_radians()
+  mirror = Position { east: 400.0 * around.sin(), north: 400.0 * around.cos(), up: 0.0 }
+  (start, lowest) = (each(-270.0, 0.0, 180.0), each(0.0, 90.0))
+  limits = Limits {
+    azimuth: Travel { min: start, max: start + 540.0 },
+    elevation: Travel { min: lowest, max: lowest + 90.0 },
+  }
+
+  // From the Arctic in April the sun stays low, so no mirror has to pass near facing straight up.
+  site = Site { latitude: 78.2, longitude: 0.0 }
+  midnight = at("2027-04-01T00:00:00Z")
+  bearing = around.to_degrees() + 180.0
+  var last: F64? = none, steps = 0
+  for minute in 0..1440 by 5 {
+    :track(pose) = aim(midnight + minute * 60, site, mirror, tower, limits) else continue
+
+    // There's a quarter turn to spare on each side of the receiver's bearing.
+    facing = if pose.elevation > 90.0 { pose.azimuth + 180.0 } else { pose.azimuth }
+    is_near_bearing = (facing - bearing).to_radians().cos() > 0.0
+    if is_near_bearing and last is some(before) {
+      expect (pose.azimuth - before).abs() < 30.0
+      steps += 1
+    }
+
+    last = if is_near_bearing { pose.azimuth } else { none }
+  }
+
+  expect steps > 100
+}
+
 test "an aim that's a hair past a limit parks far from that limit" {
   :track(wanted) = aim(noon(), nevada, north_mirror, tower, free) else panic("it should track")
   exact = Limits { ..free, elevation: Travel { min: 0.0, max: wanted.elevation } }

@@ -42,12 +42,18 @@ pub fn reach(wanted: Pose, limits: Limits, bearing: F64) -> Pose? {
   // It never settles for a pose that's only near, and never overlooks one that's right.
   claim if result is some(pose) { rules.faces_like(pose, wanted) }
   claim (result is not none) == rules.can_face(wanted, limits)
+  claim if result is some(pose) { rules.is_best_fit(pose, wanted, limits, bearing) }
 
   turn_to(wanted, limits, bearing) else turn_to(wanted.tipped_over(), limits, bearing + 180.0)
 }
 
 // Adds whole turns to the azimuth, to bring a pose within the limits.
 fn turn_to(wanted: Pose, limits: Limits, bearing: F64) -> Pose? {
+  claim (result is not none) == rules.can_turn_to(wanted, limits)
+  claim if result is some(pose) {
+    is_reachable(pose, limits) and rules.is_nearest_turn(pose, wanted, limits, bearing)
+  }
+
   if not limits.elevation.has(wanted.elevation) { return none }
 
   // A motor with more than a turn of travel may have a choice. A tracking mirror swings to either
@@ -55,7 +61,13 @@ fn turn_to(wanted: Pose, limits: Limits, bearing: F64) -> Pose? {
   home = bearing + 360.0 * ((limits.azimuth.middle() - bearing) / 360.0).round()
 
   var best: F64? = none
-  for turn in whole_turns {
+  for at, turn in whole_turns {
+    invariant every done in 0..at {
+      tried = wanted.azimuth + whole_turns[done]
+      not limits.azimuth.has(tried)
+        or best is some(kept) and not ((tried - home).abs() < (kept - home).abs())
+    }
+
     azimuth = wanted.azimuth + turn
     if not limits.azimuth.has(azimuth) { continue }
     if best is some(other) and (other - home).abs() <= (azimuth - home).abs() { continue }

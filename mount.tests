@@ -26,6 +26,12 @@ test "a motor with travel to spare doesn't unwind as it passes the receiver's be
   expect reach(pose(-1.0, 40.0), turning(0.0, 540.0), 10.0) == pose(359.0, 40.0)
 }
 
+test "nor does a tipped one, whose motor points away from the receiver" {
+  limits = Limits { ..turning(-270.0, 270.0), elevation: Travel { min: 90.0, max: 180.0 } }
+  expect reach(pose(-1.0, 40.0), limits, -10.0) == pose(179.0, 140.0)
+  expect reach(pose(1.0, 40.0), limits, -10.0) == pose(181.0, 140.0)
+}
+
 test "a mirror tips over backward only when it has to" {
   limits = Limits { ..turning(-100.0, 100.0), elevation: Travel { min: 0.0, max: 180.0 } }
   expect reach(pose(95.0, 70.0), limits, 0.0) == pose(95.0, 70.0)

@@ -126,6 +126,26 @@ pub spec fn can_face(wanted: Pose, limits: Limits) -> Bool {
   can_turn_to(wanted, limits) or can_turn_to(tipped(wanted), limits)
 }
 
+// Of the ways to face like `wanted`, it's upright if it can be, and winds the motor up the least.
+pub spec fn is_best_fit(pose: Pose, wanted: Pose, limits: Limits, bearing: F64) -> Bool {
+  if can_turn_to(wanted, limits) {
+    is_nearest_turn(pose, wanted, limits, bearing)
+  } else {
+    is_nearest_turn(pose, tipped(wanted), limits, bearing + 180.0)
+  }
+}
+
+// No other turn is nearer to the bearing, taken on its own turn that's nearest the middle of
+// travel.
+pub spec fn is_nearest_turn(pose: Pose, wanted: Pose, limits: Limits, bearing: F64) -> Bool {
+  middle = (limits.azimuth.min + limits.azimuth.max) / 2.0
+  home = bearing + 360.0 * ((middle - bearing) / 360.0).round()
+  is_turn_of(pose, wanted) and every turns in -3..=3 {
+    not is_reachable(turned(wanted, turns), limits)
+      or not ((turned(wanted, turns).azimuth - home).abs() < (pose.azimuth - home).abs())
+  }
+}
+
 // Returns the first reason to park that the input gives, if any.
 pub spec fn input_fault(
   unix_seconds: Int,
