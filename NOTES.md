@@ -31,7 +31,8 @@
 - The usual parking azimuth is the middle of its travel.
 - For parking, the tower is a line straight down from the receiver. Other poses are tried flattest
   first, from a fixed set. If none is clear, the one that comes nearest to being clear is given.
-- A parked beam counts until the sun is 3° below the horizon.
+- A parked beam counts until the sun is 3° below the horizon, or 1° behind the mirror, since the
+  sun's edge can light a mirror that its middle doesn't.
 - With `bad_position` the tower can't be located, so the usual pose is given and never called clear.
 - The demo exits with 1 if a beam on target misses by over 4 m or a parked one isn't clear, and with
   2 for bad arguments.

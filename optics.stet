@@ -108,7 +108,13 @@ pub fn reflection(sun: Direction, normal: Direction) -> Direction? {
   claim (result is none) == (sun.dot(normal) <= 0.0)
   claim if result is some(beam) { identical(beam, rules.beam(sun, normal)) }
 
-  along = sun.dot(normal)
-  if along <= 0.0 { return none }
-  normal * (2.0 * along) - sun
+  if sun.dot(normal) <= 0.0 { return none }
+  mirrored(sun, normal)
+}
+
+// Applies the law of reflection, whichever side of the mirror the sun is on.
+pub fn mirrored(sun: Direction, normal: Direction) -> Direction {
+  claim identical(result, rules.beam(sun, normal))
+
+  normal * (2.0 * sun.dot(normal)) - sun
 }

@@ -65,13 +65,20 @@ fn nearest_pose(limits: Limits, swing: F64, elevation: F64) -> Pose {
 
 const no_beam = -1.0
 
+// The sine of 1°. Until the middle of the sun is that far behind the mirror, its edge may light the
+// front, since it's half a degree wide and the air may lift it more than the library allows for.
+const max_behind = 0.017452406437283512
+
 // Returns the cosine of the least angle that there can be between the beam and the tower, which is
 // taken to be a line straight down from the receiver.
 fn closeness(pose: Pose, light: Light, receiver: Direction) -> F64 {
   match light {
     :dark => no_beam
-    :from(sun) =>
-      beam_closeness(optics.reflection(sun, pose.normal()) else return no_beam, receiver)
+    :from(sun) => {
+      normal = pose.normal()
+      if sun.dot(normal) <= -max_behind { return no_beam }
+      beam_closeness(optics.mirrored(sun, normal), receiver)
+    }
     :unknown => front_closeness(pose.normal(), receiver)
   }
 }

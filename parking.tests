@@ -39,6 +39,14 @@ test "it tilts away if lying flat would light the receiver, or the tower under i
   expect is_clear and degrees_from_tower(pose, sun, receiver) >= 15.0
 }
 
+test "the sun counts until it's 1° behind the mirror" {
+  receiver = toward(270.0, 10.0)
+  expect choose(free, :from(toward(90.0, -1.01)), receiver) == (face_up, true)
+
+  (pose, is_clear) = choose(free, :from(toward(90.0, -0.99)), receiver)
+  expect is_clear and pose != face_up
+}
+
 test "a receiver that's straight overhead is avoided too" {
   overhead = vec3(0.0, 0.0, 1.0)
   expect choose(free, :from(overhead), overhead) == (Pose { ..face_up, elevation: 70.0 }, true)

@@ -75,8 +75,10 @@ fn Scene.to_tower(self, depth: F64) -> Vec3<F64> {
 }
 
 // Returns the degrees by which the beam misses that point, or 180 if the mirror's front is unlit.
-fn Scene.miss(self, pose: Pose, depth: F64) -> F64 {
-  (falling, normal) = (-ray(@sun()), ray((pose.azimuth, pose.elevation)))
+fn Scene.miss(self, pose: Pose, depth: F64) -> F64 { @miss_from(@sun(), pose, depth) }
+
+fn Scene.miss_from(self, source: (F64, F64), pose: Pose, depth: F64) -> F64 {
+  (falling, normal) = (-ray(source), ray((pose.azimuth, pose.elevation)))
   if falling.dot(normal) >= 0.0 { return 180.0 }
   degrees_between(falling - normal * (2.0 * falling.dot(normal)), @to_tower(depth))
 }
@@ -145,6 +147,29 @@ test "a parked mirror that's called clear doesn't light the tower, even if the c
   }
 
   expect checked > 5000
+}
+
+// The sun is 0.53° wide, so its upper edge lights a flat mirror while its middle is still down.
+test "at sunrise, a parked mirror that's called clear doesn't light the tower with the sun's edge" {
+  var checked = 0
+  for second in 0..1800 by 10 {
+    scene = Scene {
+      time: 1_805_521_800 + second,  // From 2027-03-20 05:50 UTC.
+      site: Site { latitude: 0.0, longitude: 0.0 },
+      mirror: Position { east: 900.0, north: 0.0, up: 3.0 },
+      receiver: Position { east: 0.0, north: 0.0, up: 150.0 },
+    }
+
+    edge = (scene.sun().0, scene.sun().1 + 0.26)
+    :park(park) = scene.command(unlimited) else continue
+    if edge.1 <= 0.0 { continue }
+
+    pose = park.pose else panic("the limits are valid")
+    expect park.is_beam_clear and scene.miss_from(edge, pose, 147.0) > 14.7
+    if scene.sun().1 < 0.0 { checked += 1 }
+  }
+
+  expect checked >= 5
 }
 
 test "one wild number among good ones never gives a false aim" (wild: F64, field: u8, seed: u16) {
