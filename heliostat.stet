@@ -77,12 +77,13 @@ export fn aim(
     rules.is_best_fit(pose, rules.aiming_pose(sun, line), limits, rules.upright_pose(line).azimuth)
   }
 
-  // **Parked light.** A beam that's called clear was judged by the real sun, or for any sun.
+  // **Parked light.** A beam that's called clear was judged by the real sun, or for any sun, and is
+  // 15° from every part of the tower.
   claim if result is :park(park) and park.is_beam_clear {
-    park.pose is some(pose) and rules.are_good_positions(mirror, receiver) and match sun_now {
-      some(sun) => sun.elevation < -3.0 or parking.is_clear(pose, :from(rules.to_sun(sun)), line)
-      none => parking.is_clear(pose, :unknown, line)
-    }
+    park.pose is some(pose)
+      and rules.are_good_positions(mirror, receiver)
+      and parking.is_clear(pose, rules.light_of(sun_now), line)
+      and rules.spares_tower(pose, rules.light_of(sun_now), line)
   }
 
   // **First reason.** If there's any reason to park, the mirror parks and the first one is given.

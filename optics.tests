@@ -1,3 +1,5 @@
+import random
+
 const origin = Position { east: 0.0, north: 0.0, up: 0.0 }
 const straight_up = vec3(0.0, 0.0, 1.0)
 
@@ -14,6 +16,15 @@ test "azimuth runs clockwise from north, and elevation up from the horizon" {
 test "a direction's angles lead back to it" {
   direction = toward(F64(each(-4..=4)) * 50.0, F64(each(-3..=6)) * 30.0)
   expect is_same(toward(azimuth_of(direction), elevation_of(direction)), direction)
+}
+
+// The proofs about parked beams take this as given.
+test "any angles within the motors' range give a direction that's one unit long" {
+  var rng = random.new(8)
+  for _ in 0..100_000 {
+    direction = toward(rng.float() * 1440.0 - 720.0, rng.float() * 270.0 - 90.0)
+    expect (direction.dot(direction) - 1.0).abs() <= 1e-15
+  }
 }
 
 test "the direction between two points" {

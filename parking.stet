@@ -2,9 +2,12 @@
 // safe: a mirror that's parked because its aim is just past a limit could be shining just past the
 // receiver.
 
+part proofs/tower
+
+import vectors { Vec2, vec2, vec3 }
 import ./mount { Limits, Pose }
 import ./optics { Direction }
-import ./rules { is_reachable }
+import ./rules { is_reachable, is_unit, is_within }
 
 // What's known of the sunlight.
 pub type Light = dark | from(Direction) | unknown
@@ -32,6 +35,7 @@ pub fn choose(limits: Limits, light: Light, receiver: Direction) -> (Pose, Bool)
   proved require rules.are_good_limits(limits)
   claim is_reachable(result.0, limits)
   claim if result.1 { is_clear(result.0, light, receiver) }
+  claim if result.1 and is_unit(receiver) { rules.spares_tower(result.0, light, receiver) }
   claim if light is :dark { result.1 and result.0 == stow(limits) }
 
   var best = stow(limits)
@@ -72,14 +76,22 @@ const max_behind = 0.017452406437283512
 // Returns the cosine of the least angle that there can be between the beam and the tower, which is
 // taken to be a line straight down from the receiver.
 fn closeness(pose: Pose, light: Light, receiver: Direction) -> F64 {
+  claim if is_unit(receiver) and result <= max_closeness {
+    rules.spares_tower(pose, light, receiver)
+  }
+
   match light {
     :dark => no_beam
     :from(sun) => {
       normal = pose.normal()
       if sun.dot(normal) <= -max_behind { return no_beam }
+      proof clear_of_sun(sun, normal, receiver)
       beam_closeness(optics.mirrored(sun, normal), receiver)
     }
-    :unknown => front_closeness(pose.normal(), receiver)
+    :unknown => {
+      proof clear_of_any_sun(pose.normal(), receiver)
+      front_closeness(pose.normal(), receiver)
+    }
   }
 }
 

@@ -6,6 +6,7 @@ import vectors { Vec3, vec3 }
 import ./heliostat { Reason }
 import ./mount { Limits, Pose }
 import ./optics { Direction, Position }
+import ./parking { Light }
 import ./sun { Site, SunPosition }
 
 pub spec fn are_good_limits(limits: Limits) -> Bool {
@@ -68,6 +69,51 @@ pub spec fn beam(sun: Direction, normal: Direction) -> Direction {
 // for each kilometer that it travels.
 pub spec fn lights(pose: Pose, sun: SunPosition, receiver: Direction) -> Bool {
   to_sun(sun).dot(front(pose)) > 0.0 and is_within(beam(to_sun(sun), front(pose)), receiver, 1e-6)
+}
+
+// The tower is a line straight down from the receiver. As `share` goes from 0 to 1, this points at
+// every part of it in turn, from the receiver to straight down.
+pub spec fn tower_point(receiver: Direction, share: F64) -> Vec3<F64> {
+  top = receiver * (1.0 - share)
+  vec3(top.x, top.y, top.z - share)
+}
+
+// The beam is 15° from the point. The numbers are that angle's cosine, and room for rounding.
+pub spec fn is_apart(light: Direction, point: Vec3<F64>) -> Bool {
+  light.dot(point) <= 0.965927 * point.length() + 1e-6
+}
+
+pub spec fn misses_tower(light: Direction, receiver: Direction) -> Bool {
+  every share: F64 {
+    if 0.0 <= share <= 1.0 { is_apart(light, tower_point(receiver, share)) }
+  }
+}
+
+// This sun is 1° behind the mirror, or else its beam misses the tower.
+pub spec fn is_clear_of(sun: Direction, normal: Direction, receiver: Direction) -> Bool {
+  sun.dot(normal) <= -0.017452406437283512 or misses_tower(beam(sun, normal), receiver)
+}
+
+pub spec fn is_clear_of_any_sun(normal: Direction, receiver: Direction) -> Bool {
+  every sun: Direction {
+    if is_unit(sun) and sun.dot(normal) >= 0.0 { misses_tower(beam(sun, normal), receiver) }
+  }
+}
+
+// Sines and cosines aren't proved, so this takes it as given that `ray` is one unit long.
+pub spec fn spares_tower(pose: Pose, light: Light, receiver: Direction) -> Bool {
+  opaque
+  not is_unit(front(pose)) or match light {
+    :dark => true
+    :from(sun) => not is_unit(sun) or is_clear_of(sun, front(pose), receiver)
+    :unknown => is_clear_of_any_sun(front(pose), receiver)
+  }
+}
+
+// The sun counts until it's 3° below the horizon. Without a time and a site, it could be anywhere.
+pub spec fn light_of(sun_now: SunPosition?) -> Light {
+  sun = sun_now else return :unknown
+  if sun.elevation < -3.0 { :dark } else { :from(to_sun(sun)) }
 }
 
 // The sun and the receiver are within 2° of being opposite. The number is twice the sine of 1°.
