@@ -29,8 +29,11 @@
   bearing, so that the motor doesn't unwind as the mirror swings past it.
 - A mirror only tips over backward to track if it can't reach the aim upright.
 - The usual parking azimuth is the middle of its travel.
-- For parking, the tower is a line straight down from the receiver. Other poses are tried flattest
-  first, from a fixed set. If none is clear, the one that comes nearest to being clear is given.
+- For parking, the tower is a line straight down from the receiver.
+- Parking poses are tried flattest first: tilted by 0°, 20°, 45°, 70° and 90°, forward and then
+  backward. Each is turned from the middle of travel in steps of 45°, least first and clockwise
+  first. One that's past a limit stands for the pose at that limit. If none is clear, the one that
+  comes nearest to being clear is given.
 - A parked beam counts until the sun is 3° below the horizon, or 1° behind the mirror, since the
   sun's edge can light a mirror that its middle doesn't.
 - With `bad_position` the tower can't be located, so the usual pose is given and never called clear.

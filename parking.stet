@@ -18,7 +18,7 @@ const max_closeness = 0.9659258262890683
 
 // The poses to try, best first: the flattest, since that's best in wind, and then the least turn
 // from the middle of travel. One that's past a limit stands for the pose at that limit.
-const elevations = [90.0, 70.0, 45.0, 20.0, 0.0, 110.0, 135.0, 160.0, 180.0]
+const elevations = [90.0, 70.0, 110.0, 45.0, 135.0, 20.0, 160.0, 0.0, 180.0]
 const swings = [0.0, 45.0, -45.0, 90.0, -90.0, 135.0, -135.0, 180.0, -180.0]
 
 // Returns the usual parking pose, which is as nearly face up as the limits allow.

@@ -59,6 +59,24 @@ test "when the sun could be anywhere, the mirror turns its back on the tower" {
   expect choose(limits((90.0, 270.0), (0.0, 90.0)), :unknown, receiver) == (face_up, false)
 }
 
+test "a mirror that can't turn tips over backward, as little as it can" {
+  (height, elevation) = each((0.0, 110.0), (20.0, 135.0), (50.0, 160.0))
+  expect choose(limits((180.0, 180.0), (0.0, 180.0)), :unknown, toward(180.0, height))
+    == (Pose { azimuth: 180.0, elevation }, true)
+}
+
+test "as a last resort, it tips all the way over to hide from the sun" {
+  (sun, receiver) = (toward(180.0, 80.0), toward(0.0, 20.0))
+  expect choose(limits((180.0, 180.0), (160.0, 180.0)), :from(sun), receiver)
+    == (Pose { azimuth: 180.0, elevation: 180.0 }, true)
+}
+
+test "tipping a little way back is better than standing nearly upright" {
+  (sun, receiver) = (toward(90.0, 60.0), toward(270.0, 60.0))
+  expect choose(limits((270.0, 270.0), (0.0, 180.0)), :from(sun), receiver)
+    == (Pose { azimuth: 270.0, elevation: 110.0 }, true)
+}
+
 test "a mirror that can barely move does its best, and says that it isn't enough" {
   stuck = limits((90.0, 90.0), (86.0, 90.0))
   (pose, is_clear) = choose(stuck, :from(toward(90.0, 30.0)), toward(270.0, 30.0))
