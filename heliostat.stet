@@ -86,6 +86,15 @@ export fn aim(
       and rules.spares_tower(pose, rules.light_of(sun_now), line)
   }
 
+  // **Parking pose.** It's the best one of the fixed set, or the usual one if there's no tower.
+  claim if result is :park(park) and park.pose is some(pose) {
+    if rules.are_good_positions(mirror, receiver) {
+      parking.is_best(pose, park.is_beam_clear, limits, rules.light_of(sun_now), line)
+    } else {
+      identical(pose, rules.parking_pose(limits, 0))
+    }
+  }
+
   // **First reason.** If there's any reason to park, the mirror parks and the first one is given.
   spec due = rules.input_fault(unix_seconds, site, mirror, receiver, limits)
     else if sun_now is some(sun) { rules.obstacle(sun, line, limits) } else { none }

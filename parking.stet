@@ -21,12 +21,16 @@ const max_closeness = 0.9659258262890683
 const elevations = [90.0, 70.0, 110.0, 45.0, 135.0, 20.0, 160.0, 0.0, 180.0]
 const swings = [0.0, 45.0, -45.0, 90.0, -90.0, 135.0, -135.0, 180.0, -180.0]
 
+// A pose's place in that order.
+type Rank = Int where 0 <= it < pose_count
+const pose_count = 81
+
 // Returns the usual parking pose, which is as nearly face up as the limits allow.
 pub fn stow(limits: Limits) -> Pose {
   proved require rules.are_good_limits(limits)
-  claim is_reachable(result, limits)
+  claim is_reachable(result, limits) and identical(result, rules.parking_pose(limits, 0))
 
-  nearest_pose(limits, 0.0, 90.0)
+  ranked_pose(limits, 0)
 }
 
 // Returns the best pose that keeps the beam clear of the tower, and true. If it finds none, it
@@ -36,19 +40,25 @@ pub fn choose(limits: Limits, light: Light, receiver: Direction) -> (Pose, Bool)
   claim is_reachable(result.0, limits)
   claim if result.1 { is_clear(result.0, light, receiver) }
   claim if result.1 and is_unit(receiver) { rules.spares_tower(result.0, light, receiver) }
+  claim is_best(result.0, result.1, limits, light, receiver)
   claim if light is :dark { result.1 and result.0 == stow(limits) }
 
   var best = stow(limits)
   var least = closeness(best, light, receiver)
   if least <= max_closeness { return (best, true) }
 
-  for elevation in elevations {
-    for swing in swings {
-      pose = nearest_pose(limits, swing, elevation)
-      near = closeness(pose, light, receiver)
-      if near <= max_closeness { return (pose, true) }
-      if near < least { (best, least) = (pose, near) }
+  for rank in 1..pose_count {
+    invariant is_reachable(best, limits) and identical(least, closeness(best, light, receiver))
+    invariant any tried in 0..rank { identical(best, rules.parking_pose(limits, tried)) }
+    invariant every tried in 0..rank {
+      near = closeness(rules.parking_pose(limits, tried), light, receiver)
+      not (near <= max_closeness) and not (near < least)
     }
+
+    pose = ranked_pose(limits, rank)
+    near = closeness(pose, light, receiver)
+    if near <= max_closeness { return (pose, true) }
+    if near < least { (best, least) = (pose, near) }
   }
 
   (best, false)
@@ -58,9 +68,31 @@ pub spec fn is_clear(pose: Pose, light: Light, receiver: Direction) -> Bool {
   closeness(pose, light, receiver) <= max_closeness
 }
 
-fn nearest_pose(limits: Limits, swing: F64, elevation: F64) -> Pose {
-  proved require rules.are_good_limits(limits)
+// It's the first parking pose that's clear. Or else none is, and none comes nearer to being so.
+pub spec fn is_best(
+  pose: Pose,
+  is_safe: Bool,
+  limits: Limits,
+  light: Light,
+  receiver: Direction,
+) -> Bool {
+  opaque
+  any rank in 0..81 {
+    identical(pose, rules.parking_pose(limits, rank))
+      and every other in 0..(if is_safe { rank } else { 81 }) {
+        rival = rules.parking_pose(limits, other)
+        not is_clear(rival, light, receiver)
+          and (is_safe
+            or not (closeness(rival, light, receiver) < closeness(pose, light, receiver)))
+      }
+  }
+}
 
+fn ranked_pose(limits: Limits, rank: Rank) -> Pose {
+  proved require rules.are_good_limits(limits)
+  claim is_reachable(result, limits) and identical(result, rules.parking_pose(limits, rank))
+
+  (elevation, swing) = (elevations[rank / swings.size], swings[rank % swings.size])
   Pose {
     azimuth: (limits.azimuth.middle() + swing).clamp(limits.azimuth.min, limits.azimuth.max),
     elevation: elevation.clamp(limits.elevation.min, limits.elevation.max),

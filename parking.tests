@@ -25,6 +25,18 @@ fn degrees_from_tower(pose: Pose, sun: Direction, receiver: Direction) -> F64 {
   least
 }
 
+// The same, for a tower with no foot, by sweeping from the receiver to straight down.
+fn degrees_from_whole_tower(pose: Pose, sun: Direction, receiver: Direction) -> F64 {
+  beam = optics.reflection(sun, pose.normal()) else return 180.0
+  (bearing, top) = (optics.azimuth_of(receiver), optics.elevation_of(receiver))
+  var nearest = -1.0
+  for step in 0..=180 {
+    nearest = max(nearest, beam.dot(toward(bearing, top - (top + 90.0) * F64(step) / 180.0)))
+  }
+
+  nearest.acos().to_degrees()
+}
+
 test "a mirror parks face up, or as nearly as it can" {
   south = toward(180.0, 20.0)
   expect choose(free, each(Light.dark, Light.from(toward(180.0, 60.0))), south) == (face_up, true)
@@ -98,6 +110,32 @@ test "a beam that's called clear is 15° from every part of the tower" {
   }
 
   expect moved > 500
+}
+
+// A mirror that's stuck has one pose, so this shows the check alone, and that it isn't too wary.
+test "a beam that's over 15° from the tower is called clear" {
+  var rng = random.new(9), near_misses = 0
+  for _ in 0..4000 {
+    sun = toward(rng.float() * 360.0, rng.float() * 90.0)
+    receiver = toward(rng.float() * 360.0, rng.float() * 170.0 - 85.0)
+    pose = Pose { azimuth: rng.float() * 360.0, elevation: rng.float() * 270.0 - 90.0 }
+    if -0.0175 < sun.dot(pose.normal()) <= 0.0 { continue }  // Only the sun's edge may light it.
+
+    stuck = limits((pose.azimuth, pose.azimuth), (pose.elevation, pose.elevation))
+    degrees = degrees_from_whole_tower(pose, sun, receiver)
+    if (degrees - 15.0).abs() < 0.05 { continue }
+    expect choose(stuck, :from(sun), receiver) == (pose, degrees > 15.0)
+    if 15.0 < degrees < 16.0 { near_misses += 1 }
+  }
+
+  expect near_misses > 10
+}
+
+test "when the sun could be anywhere, the whole tower has to be 15° behind the mirror" {
+  (elevation, height, is_clear) =
+    each((45.0, 29.9, true), (45.0, 30.1, false), (15.1, 0.0, true), (14.9, 0.0, false))
+  stuck = limits((0.0, 0.0), (elevation, elevation))
+  expect choose(stuck, :unknown, toward(180.0, height)).1 == is_clear
 }
 
 test "a mirror that can turn a quarter circle and tilt fully always finds a clear pose" {

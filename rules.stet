@@ -116,6 +116,20 @@ pub spec fn light_of(sun_now: SunPosition?) -> Light {
   if sun.elevation < -3.0 { :dark } else { :from(to_sun(sun)) }
 }
 
+const elevations = [90.0, 70.0, 110.0, 45.0, 135.0, 20.0, 160.0, 0.0, 180.0]
+const swings = [0.0, 45.0, -45.0, 90.0, -90.0, 135.0, -135.0, 180.0, -180.0]
+
+// The 81 parking poses in NOTES.md, best first.
+pub spec fn parking_pose(limits: Limits, rank: Int) -> Pose {
+  opaque
+  (turn, tilt) = (limits.azimuth, limits.elevation)
+  (swing, elevation) = (swings[rank.floor_mod(9)], elevations[(rank / 9).floor_mod(9)])
+  Pose {
+    azimuth: ((turn.min + turn.max) / 2.0 + swing).clamp(turn.min, turn.max),
+    elevation: elevation.clamp(tilt.min, tilt.max),
+  }
+}
+
 // The sun and the receiver are within 2° of being opposite. The number is twice the sine of 1°.
 pub spec fn is_grazing(sun: Direction, receiver: Direction) -> Bool {
   (sun + receiver).length() < 0.034904812874567024
