@@ -26,6 +26,22 @@ for date in 2027-03-20 2027-06-21 2027-09-23 2027-12-21; do
   done
 done
 
+# One bad answer in a day is enough, from any mirror. The receiver's radius is 4 m.
+cc -O2 -Wall -Wextra -Werror -Idist/c hosts/c/demo.c hosts/c/faults.c \
+  dist/heliostat_rt.o dist/c/libheliostat.a -lm -o dist/faulty_demo
+
+expect_exit() {
+  code=0
+  FAULT=$2 dist/faulty_demo 38.24 -117.36 2027-12-21 > /dev/null || code=$?
+  test "$code" = "$1" || { echo "With the fault '$2', the demo exited with $code."; exit 1; }
+}
+
+for mirror in 0 1 2 3; do
+  expect_exit 0 "$mirror 3.5"
+  expect_exit 1 "$mirror 4.5"
+  expect_exit 1 "$mirror unclear"
+done
+
 for arguments in "1" "91 0 2027-01-01" "0 nan 2027-01-01" "0 0 2027-02-30" "0 0 1999-12-31"; do
   code=0
   dist/demo $arguments 2> /dev/null || code=$?
