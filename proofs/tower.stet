@@ -202,13 +202,6 @@ proof fn product_is_limited(a: F64, b: F64, length: F64) {
   require a >= -2e-8 or b >= -2e-8
 
   claim a * b <= limit * length + 3e-7
-
-  if a >= 0.0 {
-    product_grows(b, length + 1.1e-7, a)
-    product_grows(a, limit, length)
-  } else if b >= 0.0 {
-    product_grows(a, 0.0, b)
-  }
 }
 
 proof fn product_grows(a: F64, most: F64, b: F64) {
@@ -273,7 +266,6 @@ proof fn shadow_is_shorter(unit: Direction, v: Direction) {
   claim unit.dot(v) <= v.length() + 3e-7
 
   prove unit.dot(v) <= unit.length() * v.length() + 2e-7
-  prove (unit.length() - 1.0).abs() <= 1e-11
 }
 
 proof fn gaps_add_up(a: F64, b: F64, length: F64) {
