@@ -56,6 +56,24 @@ test "a site that isn't on Earth has no sun" {
   expect sun_position(first_time, Site { latitude: 0.0, longitude: bad }) is none
 }
 
+// Parking stops looking at the beam once the sun is 3° down, so a sun that's put too low is unsafe.
+test "a sun that's down is never put too low, nor lifted by more than the air can" {
+  var rng = random.new(10), at_twilight = 0
+  for _ in 0..50_000 {
+    when = first_time + rng.below(36_525) * 86_400 + rng.below(86_400)
+    site = Site { latitude: rng.float() * 180.0 - 90.0, longitude: rng.float() * 360.0 - 180.0 }
+    (azimuth, elevation) = reference.sun(when, site.latitude, site.longitude)
+    if elevation > 0.0 { continue }
+
+    sun = sun_position(when, site) else panic("the time and the site are in range")
+    expect -0.012 < sun.elevation - elevation < 0.66
+    expect reference.separation((sun.azimuth, elevation), (azimuth, elevation)) < 0.012
+    if elevation > -4.0 { at_twilight += 1 }
+  }
+
+  expect at_twilight > 1000
+}
+
 // Returns the largest error in degrees, over many times and places that have the sun at least
 // `lowest` degrees up.
 fn worst_error(lowest: F64, air: Air) -> F64 {
