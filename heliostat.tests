@@ -134,6 +134,21 @@ test "if several reasons to park apply, the first is given" {
   expect tracking_pose(sun, -direction_of(sun), stuck) fails found and found == first
 }
 
+// C sees these as numbers, and the claims take this to be their order.
+test "the reasons keep their order" {
+  expect Reason.all == [
+    :bad_limits,
+    :bad_position,
+    :bad_site,
+    :bad_time,
+    :sun_down,
+    :sun_too_low,
+    :grazing_light,
+    :out_of_reach,
+    :failed_check,
+  ]
+}
+
 test "a mirror tracks at the far corners of the site, and 1 mm from the receiver" {
   far = each(-100_000.0, 100_000.0)
   corner = Position { east: far, north: far, up: -100_000.0 }

@@ -15,7 +15,7 @@ dist/tests
 
 link demo
 dist/demo > dist/day.txt
-for status in "sun down" "sun too low" "ON TARGET" "out of reach"; do
+for status in "sun down" "sun too low" "turning" "ON TARGET" "out of reach"; do
   grep -q "$status" dist/day.txt
 done
 
@@ -42,7 +42,8 @@ for mirror in 0 1 2 3; do
   expect_exit 1 "$mirror unclear"
 done
 
-for arguments in "1" "91 0 2027-01-01" "0 nan 2027-01-01" "0 0 2027-02-30" "0 0 1999-12-31"; do
+for arguments in "1" "91 0 2027-01-01" "0 nan 2027-01-01" "0 0 2027-02-30" "0 0 1999-12-31" \
+  "0 90 2000-01-01" "0 -90 2099-12-31"; do
   code=0
   dist/demo $arguments 2> /dev/null || code=$?
   test "$code" = 2
