@@ -26,7 +26,8 @@
 - Both ends of a motor's travel are allowed, and they may be equal.
 - Positions that are less than 1 mm apart count as the same.
 - With more than a turn of azimuth travel, the angle that's given is the one nearest the receiver's
-  bearing, so that the motor doesn't unwind as the mirror swings past it.
+  bearing, so that the motor doesn't unwind as the mirror swings past it. The bearing is taken on
+  its turn that's nearest the middle of travel, and a tipped mirror uses the opposite bearing.
 - A mirror only tips over backward to track if it can't reach the aim upright.
 - The usual parking azimuth is the middle of its travel.
 - For parking, the tower is a line straight down from the receiver.

@@ -99,26 +99,45 @@ so a beam may cross the tower while its mirror is turning, in the demo too.
 
 ## What's proved, and what isn't
 
+The claims on `aim` are written in the terms of rules.stet, which states the ranges and the geometry
+apart from the code. Two things are beyond all of the proofs: whether the library's sun is where the
+real one is, and whether sines, cosines and arctangents are right.
+
 **Proved, for every input:**
 - No answer, to track or to park, is outside the motors' limits. There's a pose whenever they're
   valid.
-- A mirror never tracks unless the library's sun is at least 2° high. A reason that blames the input
-  or the sun's height is true. The ranges that make input valid are only tested.
-- Fitting a pose into the travel only adds whole turns or tips the mirror over. It never settles for
-  a nearby pose, and gives up only if none of those fits.
+- Input is refused exactly when it's outside the ranges above, or the two positions are under 1 mm
+  apart.
+- If any reason to park applies, the mirror parks and the first is given. So it never tracks unless
+  the library's sun is at least 2° high, and never settles for a pose that's only near its aim.
+- If none applies, it tracks, unless the aim's own angles fail the check below. An aim is out of
+  reach only if its angles fit neither upright nor tipped over, within three whole turns. More turns
+  can't help an azimuth from -180° to 360°. No other azimuth is tried, even for a mirror that has to
+  face exactly straight up.
+- A mirror tips over only if it has to, and takes the turn that's nearest the receiver's bearing.
 - Given unit directions to the sun and the receiver, the facing that's computed reflects one into
-  the other, to a part in a billion. Turning directions into angles and back isn't proved.
-- Every call ends, and none panics.
+  the other, to a part in a billion.
+- A parked mirror gets the first of 81 poses that passes the check below. If none does, it gets the
+  one that comes nearest, and `is_beam_clear` is false. With `bad_position` it gets the usual pose.
+- Every call ends, and none panics. C has to pass valid pointers.
 
-**Checked on every call,** with a proof that the check is never skipped:
+**Checked on every call,** with a proof that the check is never skipped, and of what passing means:
 - Before a mirror is told to track, a ray from the library's sun is traced off the final motor
   angles. It has to be within 2 mm for each kilometer of the receiver's center.
-- Before a parked beam is called clear, its angle from the tower is worked out for the final pose,
-  unless the sun is over 3° below the horizon.
+- Before a parked beam is called clear, its angle from the tower is worked out for the final pose.
+  One that passes is 15°, less rounding, from every point of a line straight down from the receiver.
+  With a bad time or site, that holds for any sun in front of the mirror. Otherwise it holds for the
+  library's sun, which is taken to give no beam once it's over 3° below the horizon or 1° behind the
+  mirror. This proof takes as given that angles make directions that are one unit long.
 
 **Only tested:**
-- Where the sun is, and the geometry inside those two checks. A separate ray tracer and the
-  reference sun try them on tens of thousands of random plants, in both hemispheres and every month.
-- That a mirror which can reach its target does track, and that a clear parking pose is found when
-  the motors have a quarter turn and full tilt, and the time and the site are good.
-- The C controller and the demo, on a 64-bit Linux computer and not on a real controller.
+- Where the sun is, by day and by night, and turning directions into angles and back. A separate ray
+  tracer and the reference sun try them on tens of thousands of random plants, in both hemispheres
+  and every month.
+- That `failed_check` is never given.
+- That the parking check passes a beam that's over 15° from the tower, and that a clear pose is
+  found when the motors have a quarter turn and full tilt, and the time and the site are good.
+- That a motor with a turn and a half of travel doesn't unwind within a quarter turn of the
+  receiver's bearing. It can unwind further round, at the end of its travel.
+- The C controller and the demo, on a 64-bit Linux computer and not on a real controller. The demo's
+  exit code is tried with one answer of the day spoiled, by hosts/c/faults.c.
