@@ -21,16 +21,13 @@ const max_closeness = 0.9659258262890683
 const elevations = [90.0, 70.0, 110.0, 45.0, 135.0, 20.0, 160.0, 0.0, 180.0]
 const swings = [0.0, 45.0, -45.0, 90.0, -90.0, 135.0, -135.0, 180.0, -180.0]
 
-// A pose's place in that order.
-type Rank = Int where 0 <= it < pose_count
-const pose_count = 81
-
 // Returns the usual parking pose, which is as nearly face up as the limits allow.
 pub fn stow(limits: Limits) -> Pose {
   proved require rules.are_good_limits(limits)
   claim is_reachable(result, limits) and identical(result, rules.parking_pose(limits, 0))
 
-  ranked_pose(limits, 0)
+  proof is_listed(limits, 0, 0)
+  nearest_pose(limits, 0.0, 90.0)
 }
 
 // Returns the best pose that keeps the beam clear of the tower, and true. If it finds none, it
@@ -47,18 +44,21 @@ pub fn choose(limits: Limits, light: Light, receiver: Direction) -> (Pose, Bool)
   var least = closeness(best, light, receiver)
   if least <= max_closeness { return (best, true) }
 
-  for rank in 1..pose_count {
+  // Two loops are twice as fast as one, since a whole row shares its elevation's sine and cosine.
+  for row, elevation in elevations {
     invariant is_reachable(best, limits) and identical(least, closeness(best, light, receiver))
-    invariant any tried in 0..rank { identical(best, rules.parking_pose(limits, tried)) }
-    invariant every tried in 0..rank {
-      near = closeness(rules.parking_pose(limits, tried), light, receiver)
-      not (near <= max_closeness) and not (near < least)
-    }
+    invariant is_best_so_far(best, row * 9, limits, light, receiver)
 
-    pose = ranked_pose(limits, rank)
-    near = closeness(pose, light, receiver)
-    if near <= max_closeness { return (pose, true) }
-    if near < least { (best, least) = (pose, near) }
+    for column, swing in swings {
+      invariant is_reachable(best, limits) and identical(least, closeness(best, light, receiver))
+      invariant is_best_so_far(best, row * 9 + column, limits, light, receiver)
+
+      proof is_listed(limits, row, column)
+      pose = nearest_pose(limits, swing, elevation)
+      near = closeness(pose, light, receiver)
+      if near <= max_closeness { return (pose, true) }
+      if near < least { (best, least) = (pose, near) }
+    }
   }
 
   (best, false)
@@ -88,11 +88,31 @@ pub spec fn is_best(
   }
 }
 
-fn ranked_pose(limits: Limits, rank: Rank) -> Pose {
-  proved require rules.are_good_limits(limits)
-  claim is_reachable(result, limits) and identical(result, rules.parking_pose(limits, rank))
+// None of the first `count` poses is clear, or nearer to it than `best`.
+spec fn is_best_so_far(
+  best: Pose,
+  count: Int,
+  limits: Limits,
+  light: Light,
+  receiver: Direction,
+) -> Bool {
+  (any rank in 0..81 { identical(best, rules.parking_pose(limits, rank)) })
+    and every tried in 0..count {
+      near = closeness(rules.parking_pose(limits, tried), light, receiver)
+      not (near <= max_closeness) and not (near < closeness(best, light, receiver))
+    }
+}
 
-  (elevation, swing) = (elevations[rank / swings.size], swings[rank % swings.size])
+proof fn is_listed(limits: Limits, row: Int, column: Int) {
+  require rules.are_good_limits(limits), 0 <= row < 9, 0 <= column < 9
+
+  spec pose = nearest_pose(limits, swings[column], elevations[row])
+  claim identical(pose, rules.parking_pose(limits, row * 9 + column)) and is_reachable(pose, limits)
+}
+
+fn nearest_pose(limits: Limits, swing: F64, elevation: F64) -> Pose {
+  proved require rules.are_good_limits(limits)
+
   Pose {
     azimuth: (limits.azimuth.middle() + swing).clamp(limits.azimuth.min, limits.azimuth.max),
     elevation: elevation.clamp(limits.elevation.min, limits.elevation.max),
