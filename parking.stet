@@ -26,7 +26,6 @@ pub fn stow(limits: Limits) -> Pose {
   proved require rules.are_good_limits(limits)
   claim is_reachable(result, limits) and identical(result, rules.parking_pose(limits, 0))
 
-  proof is_listed(limits, 0, 0)
   nearest_pose(limits, 0.0, 90.0)
 }
 
@@ -47,10 +46,8 @@ pub fn choose(limits: Limits, light: Light, receiver: Direction) -> (Pose, Bool)
   // Two loops are twice as fast as one, since a whole row shares its elevation's sine and cosine.
   for row, elevation in elevations {
     invariant is_reachable(best, limits) and identical(least, closeness(best, light, receiver))
-    invariant is_best_so_far(best, row * 9, limits, light, receiver)
 
     for column, swing in swings {
-      invariant is_reachable(best, limits) and identical(least, closeness(best, light, receiver))
       invariant is_best_so_far(best, row * 9 + column, limits, light, receiver)
 
       proof is_listed(limits, row, column)
