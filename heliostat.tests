@@ -100,6 +100,18 @@ test "an aim that's a hair past a limit parks far from that limit" {
   expect park.pose is some(pose) and (pose.azimuth - wanted.azimuth).abs() >= 40.0
 }
 
+test "a mirror that does best lying flat doesn't swivel, though its beam isn't clear" {
+  mirror = Position { east: 40.0, north: -170.0, up: 0.0 }
+  narrow = Limits {
+    azimuth: Travel { min: 30.0, max: 50.0 },
+    elevation: Travel { min: 60.0, max: 90.0 },
+  }
+
+  pose = Pose { azimuth: 40.0, elevation: 90.0 }
+  expect aim(at("2028-01-17T18:05:00Z") + each(0..12) * 5, nevada, mirror, tower, narrow)
+    == :park(Parking { reason: :out_of_reach, pose, is_beam_clear: false })
+}
+
 test "a receiver that's directly away from the sun can't be lit" {
   downhill = Position { east: 0.0, north: 400.0 + 88.0, up: -47.5 }
   expect reason(aim(noon(), nevada, north_mirror, downhill, free)) == :grazing_light
