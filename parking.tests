@@ -95,6 +95,28 @@ test "a mirror that can barely move does its best, and says that it isn't enough
   expect not is_clear and pose.elevation == 86.0
 }
 
+// Poses often tie: a flat mirror is the same at any azimuth, and tilting straight at the tower
+// moves the beam along it and not away. If rounding chose among them, the motors would never rest.
+test "a sun that has barely moved doesn't change the parking pose" {
+  var rng = random.new(11), unclear = 0
+  for round in 0..10_000 {
+    (bearing, height) = (rng.float() * 360.0, rng.float() * 85.0)
+    receiver = toward(bearing, height)
+    (azimuth, elevation) = (bearing + 165.0 + rng.float() * 30.0, rng.float() * (height + 5.0))
+
+    middle = if round % 2 == 0 { bearing } else { rng.float() * 360.0 }
+    swing = if round % 3 == 0 { 0.0 } else { rng.float() * 45.0 }
+    tilt = (30.0 + rng.float() * 60.0, 90.0 + F64(rng.below(2)) * rng.float() * 30.0)
+    travel = limits((middle - swing, middle + swing), tilt)
+
+    before = choose(travel, :from(toward(azimuth, elevation)), receiver)
+    expect choose(travel, :from(toward(azimuth + 1e-7, elevation + 1e-7)), receiver) == before
+    if not before.1 { unclear += 1 }
+  }
+
+  expect unclear > 1000
+}
+
 test "a beam that's called clear is 15° from every part of the tower" {
   var rng = random.new(2), moved = 0
   for round in 0..4000 {
