@@ -21,6 +21,10 @@ const max_closeness = 0.9659258262890683
 const elevations = [90.0, 70.0, 110.0, 45.0, 135.0, 20.0, 160.0, 0.0, 180.0]
 const swings = [0.0, 45.0, -45.0, 90.0, -90.0, 135.0, -135.0, 180.0, -180.0]
 
+// Poses whose closeness differs by less than this are tied, and the earlier one wins. If rounding
+// chose between them, the motors would be sent back and forth from one call to the next.
+const min_gain = 1e-12
+
 // Returns the usual parking pose, which is as nearly face up as the limits allow.
 pub fn stow(limits: Limits) -> Pose {
   proved require rules.are_good_limits(limits)
@@ -54,7 +58,7 @@ pub fn choose(limits: Limits, light: Light, receiver: Direction) -> (Pose, Bool)
       pose = nearest_pose(limits, swing, elevation)
       near = closeness(pose, light, receiver)
       if near <= max_closeness { return (pose, true) }
-      if near < least { (best, least) = (pose, near) }
+      if near < least - min_gain { (best, least) = (pose, near) }
     }
   }
 
@@ -65,7 +69,8 @@ pub spec fn is_clear(pose: Pose, light: Light, receiver: Direction) -> Bool {
   closeness(pose, light, receiver) <= max_closeness
 }
 
-// It's the first parking pose that's clear. Or else none is, and none comes nearer to being so.
+// It's the first parking pose that's clear. Or else none is, and none comes nearer to being so by
+// more than rounding.
 pub spec fn is_best(
   pose: Pose,
   is_safe: Bool,
@@ -80,7 +85,7 @@ pub spec fn is_best(
         rival = rules.parking_pose(limits, other)
         not is_clear(rival, light, receiver)
           and (is_safe
-            or not (closeness(rival, light, receiver) < closeness(pose, light, receiver)))
+            or not (closeness(rival, light, receiver) < closeness(pose, light, receiver) - 1e-12))
       }
   }
 }
@@ -96,7 +101,7 @@ spec fn is_best_so_far(
   (any rank in 0..81 { identical(best, rules.parking_pose(limits, rank)) })
     and every tried in 0..count {
       near = closeness(rules.parking_pose(limits, tried), light, receiver)
-      not (near <= max_closeness) and not (near < closeness(best, light, receiver))
+      not (near <= max_closeness) and not (near < closeness(best, light, receiver) - min_gain)
     }
 }
 
