@@ -149,6 +149,21 @@ test "a parked mirror that's called clear doesn't light the tower, even if the c
   expect checked > 5000
 }
 
+// So close in, no pose has all of the tower 15° behind it. Lying flat would light the receiver.
+test "a mirror at the foot of the tower turns its back on it when the clock is lost" {
+  scene = Scene {
+    time: 1_813_607_478,  // Solar noon on 2027-06-21.
+    site: Site { latitude: 38.24, longitude: -117.36 },
+    mirror: Position { east: 0.0, north: -40.0, up: 0.0 },
+    receiver: Position { east: 0.0, north: 0.0, up: 150.0 },
+  }
+
+  :park(park) = Scene { ..scene, time: 0 }.command(unlimited) else panic("it should park")
+  pose = park.pose else panic("the limits are valid")
+  expect scene.miss(pose, 0.0) > 15.0
+  expect pose == Pose { azimuth: 180.0, elevation: 0.0 } and not park.is_beam_clear
+}
+
 // The sun is 0.53° wide, so its upper edge lights a flat mirror while its middle is still down.
 test "at sunrise, a parked mirror that's called clear doesn't light the tower with the sun's edge" {
   var checked = 0
