@@ -95,6 +95,13 @@ export fn aim(
     }
   }
 
+  // **Lost sun.** If the sun could be anywhere, a mirror that can turn its back on the tower does.
+  claim if sun_now is none and rules.are_good_positions(mirror, receiver) {
+    if result is :park(park) and park.pose is some(pose) {
+      rules.turns_away_if_it_can(pose, limits, line)
+    }
+  }
+
   // **First reason.** If there's any reason to park, the mirror parks and the first one is given.
   spec due = rules.input_fault(unix_seconds, site, mirror, receiver, limits)
     else if sun_now is some(sun) { rules.obstacle(sun, line, limits) } else { none }

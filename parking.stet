@@ -41,6 +41,10 @@ pub fn choose(limits: Limits, light: Light, receiver: Direction) -> (Pose, Bool)
   claim if result.1 { is_clear(result.0, light, receiver) }
   claim if result.1 and is_unit(receiver) { rules.spares_tower(result.0, light, receiver) }
   claim is_best(result.0, result.1, limits, light, receiver)
+  claim if light is :unknown and is_unit(receiver) {
+    rules.turns_away_if_it_can(result.0, limits, receiver)
+  }
+
   claim if light is :dark { result.1 and result.0 == stow(limits) }
 
   var best = stow(limits)

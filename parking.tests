@@ -28,10 +28,14 @@ fn degrees_from_tower(pose: Pose, sun: Direction, receiver: Direction) -> F64 {
 // The same, for a tower with no foot, by sweeping from the receiver to straight down.
 fn degrees_from_whole_tower(pose: Pose, sun: Direction, receiver: Direction) -> F64 {
   beam = optics.reflection(sun, pose.normal()) else return 180.0
+  degrees_to_nearest_part(beam, receiver)
+}
+
+fn degrees_to_nearest_part(direction: Direction, receiver: Direction) -> F64 {
   (bearing, top) = (optics.azimuth_of(receiver), optics.elevation_of(receiver))
   var nearest = -1.0
   for step in 0..=180 {
-    nearest = max(nearest, beam.dot(toward(bearing, top - (top + 90.0) * F64(step) / 180.0)))
+    nearest = max(nearest, direction.dot(toward(bearing, top - (top + 90.0) * F64(step) / 180.0)))
   }
 
   nearest.acos().to_degrees()
@@ -158,6 +162,46 @@ test "when the sun could be anywhere, the whole tower has to be 15° behind the 
     each((45.0, 29.9, true), (45.0, 30.1, false), (15.1, 0.0, true), (14.9, 0.0, false))
   stuck = limits((0.0, 0.0), (elevation, elevation))
   expect choose(stuck, :unknown, toward(180.0, height)).1 == is_clear
+}
+
+// If the sun could be anywhere, the most light that the tower can get depends on how squarely the
+// mirror faces it.
+fn safety(pose: Pose, light: Light, receiver: Direction) -> F64 {
+  if light is :from(sun) { return degrees_from_whole_tower(pose, sun, receiver) }
+  degrees_to_nearest_part(pose.normal(), receiver)
+}
+
+// The claims rank poses by `closeness`, so this ranks them without it.
+test "if no pose is clear, none is safer than the one that's given" {
+  var rng = random.new(12), unclear = 0
+  for round in 0..600 {
+    (bearing, height) = (rng.float() * 360.0, rng.float() * 105.0 - 20.0)
+    receiver = toward(bearing, height)
+    sun = toward(bearing + 165.0 + rng.float() * 30.0, 2.0 + rng.float() * (height.abs() + 3.0))
+    light: Light = if round % 2 == 0 { :from(sun) } else { :unknown }
+
+    reach = if light is :unknown { 1.0 } else { 0.15 }
+    start = rng.float() * 360.0
+    travel = limits(
+      (start, start + rng.float() * 360.0 * reach),
+      (90.0 - rng.float() * 110.0 * reach, 90.0 + F64(rng.below(2)) * rng.float() * 30.0 * reach),
+    )
+
+    (pose, is_clear) = choose(travel, light, receiver)
+    if is_clear { continue }
+
+    // The sweep's steps are under 1° apart, so it may be out by half of that.
+    given = safety(pose, light, receiver)
+    for elevation in elevations {
+      for swing in swings {
+        expect safety(nearest_pose(travel, swing, elevation), light, receiver) < given + 0.5
+      }
+    }
+
+    unclear += 1
+  }
+
+  expect unclear > 300
 }
 
 test "a mirror that can turn a quarter circle and tilt fully always finds a clear pose" {
