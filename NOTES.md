@@ -35,6 +35,8 @@
   backward. Each is turned from the middle of travel in steps of 45°, least first and clockwise
   first. One that's past a limit stands for the pose at that limit. If none is clear, the one that
   comes nearest to being clear is given, and a tie goes to the earlier one, so that the motors rest.
+- With a bad time or site, the pose that's nearest to clear is the one that faces the tower least
+  squarely, since that can put the least light on it. That may stand the mirror upright.
 - A parked beam counts until the sun is 3° below the horizon, or 1° behind the mirror, since the
   sun's edge can light a mirror that its middle doesn't.
 - With `bad_position` the tower can't be located, so the usual pose is given and never called clear.

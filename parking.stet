@@ -49,6 +49,7 @@ pub fn choose(limits: Limits, light: Light, receiver: Direction) -> (Pose, Bool)
 
   var best = stow(limits)
   var least = closeness(best, light, receiver)
+  proof clear_turns_away(best, limits, receiver)
   if least <= max_closeness { return (best, true) }
 
   // Two loops are twice as fast as one, since a whole row shares its elevation's sine and cosine.
@@ -61,11 +62,13 @@ pub fn choose(limits: Limits, light: Light, receiver: Direction) -> (Pose, Bool)
       proof is_listed(limits, row, column)
       pose = nearest_pose(limits, swing, elevation)
       near = closeness(pose, light, receiver)
+      proof clear_turns_away(pose, limits, receiver)
       if near <= max_closeness { return (pose, true) }
       if near < least - min_gain { (best, least) = (pose, near) }
     }
   }
 
+  proof best_turns_away(best, limits, receiver)
   (best, false)
 }
 
@@ -132,7 +135,8 @@ const no_beam = -1.0
 const max_behind = 0.017452406437283512
 
 // Returns the cosine of the least angle that there can be between the beam and the tower, which is
-// taken to be a line straight down from the receiver.
+// taken to be a line straight down from the receiver. If the sun is unknown and that angle is 0, it
+// adds the share of the mirror's face that the tower can see, so that such poses can be ranked too.
 fn closeness(pose: Pose, light: Light, receiver: Direction) -> F64 {
   claim if is_unit(receiver) and result <= max_closeness {
     rules.spares_tower(pose, light, receiver)
@@ -167,5 +171,8 @@ fn beam_closeness(beam: Direction, receiver: Direction) -> F64 {
 // Wherever the sun is, a beam leaves by the mirror's front, so a tower that's behind it is safe.
 fn front_closeness(normal: Direction, receiver: Direction) -> F64 {
   ahead = max(normal.dot(receiver), -normal.z)
-  if ahead >= 0.0 { 1.0 } else { (1.0 - ahead * ahead).sqrt() }
+  if ahead <= 0.0 { return (1.0 - ahead * ahead).sqrt() }
+
+  // Some sun would light the tower, but more weakly the less squarely the mirror faces it.
+  1.0 + max(ahead, beam_closeness(normal, receiver))
 }

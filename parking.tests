@@ -72,7 +72,11 @@ test "when the sun could be anywhere, the mirror turns its back on the tower" {
   receiver = toward(180.0, 20.0)
   (pose, is_clear) = choose(free, :unknown, receiver)
   expect is_clear and pose == Pose { azimuth: 360.0, elevation: 45.0 }
-  expect choose(limits((90.0, 270.0), (0.0, 90.0)), :unknown, receiver) == (face_up, false)
+
+  // With less travel it stands edge-on to the tower, or lies flat if that shows less of its face.
+  expect choose(limits((90.0, 270.0), (0.0, 90.0)), :unknown, receiver)
+    == (Pose { azimuth: 270.0, elevation: 0.0 }, false)
+  expect choose(limits((120.0, 240.0), (0.0, 90.0)), :unknown, receiver) == (face_up, false)
 }
 
 test "a mirror that can't turn tips over backward, as little as it can" {
@@ -167,8 +171,11 @@ test "when the sun could be anywhere, the whole tower has to be 15° behind the 
 // If the sun could be anywhere, the most light that the tower can get depends on how squarely the
 // mirror faces it.
 fn safety(pose: Pose, light: Light, receiver: Direction) -> F64 {
-  if light is :from(sun) { return degrees_from_whole_tower(pose, sun, receiver) }
-  degrees_to_nearest_part(pose.normal(), receiver)
+  :from(sun) = light else return degrees_to_nearest_part(pose.normal(), receiver)
+
+  // The sun counts until it's 1° behind the mirror.
+  if sun.dot(pose.normal()).asin().to_degrees() <= -1.0 { return 180.0 }
+  degrees_to_nearest_part(optics.mirrored(sun, pose.normal()), receiver)
 }
 
 // The claims rank poses by `closeness`, so this ranks them without it.

@@ -111,18 +111,20 @@ pub spec fn spares_tower(pose: Pose, light: Light, receiver: Direction) -> Bool 
 }
 
 // Neither end of the tower is in front of the mirror by more than `slack`, which is a sine.
-pub spec fn has_back_to_tower(pose: Pose, receiver: Direction, slack: F64) -> Bool {
-  front(pose).dot(receiver) <= slack and -front(pose).z <= slack
+pub spec fn has_back_to_tower(normal: Direction, receiver: Direction, slack: F64) -> Bool {
+  normal.dot(receiver) <= slack and -normal.z <= slack
 }
 
-// If any parking pose has its back to the tower, so does this one, less rounding. It takes the same
-// for granted as `spares_tower`.
+// If any parking pose has its back to the tower, so does this one, less rounding. This too takes it
+// as given that `ray` is one unit long, and that no sine is over 1.
 pub spec fn turns_away_if_it_can(pose: Pose, limits: Limits, receiver: Direction) -> Bool {
   opaque
-  not is_unit(front(pose)) or has_back_to_tower(pose, receiver, 1e-9) or every rank in 0..81 {
-    rival = parking_pose(limits, rank)
-    not (is_unit(front(rival)) and has_back_to_tower(rival, receiver, 0.0))
-  }
+  not is_unit(front(pose))
+    or has_back_to_tower(front(pose), receiver, 1e-9)
+    or every rank in 0..81 {
+      rival = front(parking_pose(limits, rank))
+      not (is_unit(rival) and rival.z <= 1.0 and has_back_to_tower(rival, receiver, 0.0))
+    }
 }
 
 // The sun counts until it's 3° below the horizon. Without a time and a site, it could be anywhere.

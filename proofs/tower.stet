@@ -52,6 +52,67 @@ proof fn clear_of_any_sun(normal: Direction, receiver: Direction) {
   }
 }
 
+// With the sun unknown, a closeness of 1 divides the poses that have their back to the tower from
+// those that don't.
+proof fn back_is_nearer(normal: Direction, receiver: Direction) {
+  require is_unit(normal), is_unit(receiver)
+
+  spec near = front_closeness(normal, receiver)
+  claim if normal.z <= 1.0 and rules.has_back_to_tower(normal, receiver, 0.0) { near <= 1.0 }
+  claim if not rules.has_back_to_tower(normal, receiver, 1e-9) { near >= 1.0 + 1e-10 }
+
+  ahead = max(normal.dot(receiver), -normal.z)
+  prove -1.1 <= ahead <= 3.1
+  if ahead <= 0.0 {
+    prove if normal.z <= 1.0 { 0.0 <= ahead * ahead <= 1.0 }
+  } else {
+    prove not beam_closeness(normal, receiver).is_nan()
+    prove max(ahead, beam_closeness(normal, receiver)) >= ahead
+  }
+}
+
+proof fn pose_is_ranked(pose: Pose, receiver: Direction) {
+  spec normal = rules.front(pose)
+  spec near = closeness(pose, :unknown, receiver)
+  claim if is_unit(normal) and is_unit(receiver) {
+    (not (normal.z <= 1.0 and rules.has_back_to_tower(normal, receiver, 0.0)) or near <= 1.0)
+      and (rules.has_back_to_tower(normal, receiver, 1e-9) or near >= 1.0 + 1e-10)
+  }
+
+  if is_unit(normal) and is_unit(receiver) {
+    prove identical(pose.normal(), normal)
+    prove identical(near, front_closeness(normal, receiver))
+    back_is_nearer(normal, receiver)
+  }
+}
+
+proof fn clear_turns_away(pose: Pose, limits: Limits, receiver: Direction) {
+  claim if is_unit(receiver) and is_clear(pose, :unknown, receiver) {
+    rules.turns_away_if_it_can(pose, limits, receiver)
+  }
+
+  pose_is_ranked(pose, receiver)
+}
+
+proof fn best_turns_away(best: Pose, limits: Limits, receiver: Direction) {
+  spec is_searched = is_unit(receiver) and is_best_so_far(best, 81, limits, :unknown, receiver)
+  claim if is_searched { rules.turns_away_if_it_can(best, limits, receiver) }
+
+  normal = rules.front(best)
+  if is_searched and is_unit(normal) and not rules.has_back_to_tower(normal, receiver, 1e-9) {
+    pose_is_ranked(best, receiver)
+    prove closeness(best, :unknown, receiver) - min_gain > 1.0
+    prove every rank in 0..81 {
+      rival = rules.front(rules.parking_pose(limits, rank))
+      not (is_unit(rival) and rival.z <= 1.0 and rules.has_back_to_tower(rival, receiver, 0.0))
+    } by {
+      other = rules.parking_pose(limits, rank)
+      pose_is_ranked(other, receiver)
+      prove not (closeness(other, :unknown, receiver) <= 1.0)
+    }
+  }
+}
+
 proof fn beam_leaves_as_steeply(sun: Direction, normal: Direction) {
   require is_unit(sun), is_unit(normal)
 
