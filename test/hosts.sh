@@ -26,6 +26,9 @@ for date in 2027-03-20 2027-06-21 2027-09-23 2027-12-21; do
   done
 done
 
+# The very last day is allowed, and at the South Pole it ends with mirrors on target.
+dist/demo -90 0 2099-12-31 > /dev/null
+
 # One bad answer in a day is enough, from any mirror. The receiver's radius is 4 m.
 cc -O2 -Wall -Wextra -Werror -Idist/c hosts/c/demo.c hosts/c/faults.c \
   dist/heliostat_rt.o dist/c/libheliostat.a -lm -o dist/faulty_demo
