@@ -26,8 +26,20 @@ for date in 2027-03-20 2027-06-21 2027-09-23 2027-12-21; do
   done
 done
 
-# The very last day is allowed, and at the South Pole it ends with mirrors on target.
-dist/demo -90 0 2099-12-31 > /dev/null
+# In every time zone, a day runs exactly when all of it is within 2000 to 2099. At the South Pole,
+# those days begin and end with the sun up.
+expect_day() {
+  code=0
+  dist/demo -90 "$(($2 * 15))" "$3" > /dev/null 2>&1 || code=$?
+  test "$code" = "$1" || { echo "On $3 in zone $2, the demo exited with $code."; exit 1; }
+}
+
+for zone in $(seq -12 12); do
+  expect_day 2 "$zone" 1999-12-31
+  expect_day "$((zone <= 0 ? 0 : 2))" "$zone" 2000-01-01
+  expect_day "$((zone >= 0 ? 0 : 2))" "$zone" 2099-12-31
+  expect_day 2 "$zone" 2100-01-01
+done
 
 # One bad answer in a day is enough, from any mirror. The receiver's radius is 4 m.
 cc -O2 -Wall -Wextra -Werror -Idist/c hosts/c/demo.c hosts/c/faults.c \
