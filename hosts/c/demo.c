@@ -62,8 +62,10 @@ static bool tick(Mirror *mirror, int64_t now) {
   controller_tick(controller, now);
 
   if (controller->state == ON_TARGET) {
-    // The beam has drifted farthest just before the next command.
-    mirror->worst_miss = fmax(mirror->worst_miss, controller_miss(controller, now + TICK_SECONDS));
+    // The beam has drifted farthest just before the next command, or in the last second of 2099.
+    int64_t latest = now + TICK_SECONDS;
+    if (latest > heliostat_last_time) latest = heliostat_last_time;
+    mirror->worst_miss = fmax(mirror->worst_miss, controller_miss(controller, latest));
     mirror->seconds_on_target += TICK_SECONDS;
   } else if (controller->command.kind == heliostat_Command_park &&
              !controller->command.park.is_beam_clear) {
@@ -163,7 +165,7 @@ int main(int count, char **arguments) {
 
   // Start near local midnight, on a whole hour.
   midnight -= lround(site.longitude / 15) * HOUR;
-  if (midnight < heliostat_first_time || midnight + DAY > heliostat_last_time) return usage();
+  if (midnight < heliostat_first_time || midnight + DAY - 1 > heliostat_last_time) return usage();
 
   Mirror mirrors[MIRROR_COUNT] = {
       install("400 m north", site, 0, 400, 180),
