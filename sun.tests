@@ -93,7 +93,7 @@ fn worst_error(lowest: F64, air: Air) -> F64 {
   worst
 }
 
-// These two tests are the source of the README's table of accuracy.
+// This is the source of the first row in the README's table of accuracy.
 test "in standard air, the sun is within 0.012° of the reference at any time and place" {
   expect worst_error(0.0, Air {}) < 0.012
 }
@@ -106,4 +106,41 @@ test "the weather matters less as the sun climbs" {
   expect worst_error(2.0, air) < 0.12
   expect worst_error(10.0, air) < 0.04
   expect worst_error(30.0, air) < 0.02
+}
+
+// Returns a site from which the sun is very nearly `height` degrees up. `around` says which one.
+fn site_under(when: Int, height: F64, around: F64) -> Site {
+  days = F64(when - noon_of_2000) / seconds_per_day
+  seen = airless_direction(days, Site { latitude: 0.0, longitude: 0.0 })
+
+  // These have x toward latitude and longitude 0, and z toward the north pole.
+  sun = vec3(seen.z, seen.x, seen.y)
+  west = sun.cross(vec3(0.0, 0.0, 1.0)).normalize_or_zero()
+  aside = west * cos(around) + west.cross(sun) * sin(around)
+
+  airless = height - refraction(height) + parallax
+  up = sun * sin(airless) + aside * cos(airless)
+  Site { latitude: up.z.asin().to_degrees(), longitude: up.y.atan2(up.x).to_degrees() }
+}
+
+// This is the source of the rest of the table. The error is largest at the bottom of each row, with
+// the sun's path through the stars running straight up or down, which random places seldom meet.
+test "on every day of the century, the README's bounds hold at the lowest sun of each row" {
+  (height, bound) = each((2.0, 0.12), (10.0, 0.04), (30.0, 0.02))
+  air = each(
+    Air { hectopascals: 750.0, celsius: 45.0 },
+    Air { hectopascals: 1040.0, celsius: -10.0 },
+  )
+
+  for day in 0..36_525 {
+    when = first_time + day * 86_400 + 43_200
+    for around in [-20.0, 0.0, 20.0, 160.0, 180.0, 200.0] {
+      site = site_under(when, height, around)
+      sun = sun_position(when, site) else panic("the time and the site are in range")
+      expect height <= sun.elevation < height + 0.03
+
+      actual = reference.sun(when, site.latitude, site.longitude, air)
+      expect reference.separation((sun.azimuth, sun.elevation), actual) < bound
+    }
+  }
 }
