@@ -76,19 +76,22 @@ known to be safe.
 ## Accuracy
 
 The sun comes from Meeus's short series, with nutation, aberration, parallax, and refraction for air
-at 1010 hPa and 10 °C. The beam is off by the same angle as the sun. These bounds held wherever it
-was day among 50,000 random times and places, against a shortened form of NREL's Solar Position
-Algorithm that reproduces NREL's worked example. Nothing has been measured against the real sky.
+at 1010 hPa and 10 °C. The beam is off by the same angle as the sun. These bounds were measured
+against a shortened form of NREL's Solar Position Algorithm that reproduces NREL's worked example.
+They held wherever it was day among 50,000 random times and places, and the last three held at the
+bottom of their rows on every day of the century. Nothing has been measured against the real sky.
 
 | Air | Sun's height | Error | At 1 km |
 |-|-|-|-|
 | 1010 hPa and 10 °C | Any that's tracked | 0.012° | 0.2 m |
-| 750 hPa and 45 °C, or 1040 hPa and -10 °C | Over 30° | 0.02° | 0.35 m |
-| The same | Over 10° | 0.04° | 0.7 m |
+| 750 hPa and 45 °C, or 1040 hPa and -10 °C | Over 30° | 0.021° | 0.37 m |
+| The same | Over 10° | 0.042° | 0.73 m |
 | The same | Over 2° | 0.12° | 2.1 m |
 
 That's the middle of the beam, and the receiver has to be large enough for the rest:
 - The sun's width spreads the beam to over 9 m at 1 km.
+- Air is thinner than the table's above about 2,500 m. At 620 hPa and 20 °C, the error with a low
+  sun reached 0.13°.
 - Each second that the clock is wrong, or that a command is old, adds up to 0.004°. The Earth's own
   rotation is up to 0.9 s from UTC, and will drift further if leap seconds are dropped.
 - An error in a motor or its mount moves the beam by up to twice as much. Calibrate every mount to

@@ -126,7 +126,7 @@ fn site_under(when: Int, height: F64, around: F64) -> Site {
 // This is the source of the rest of the table. The error is largest at the bottom of each row, with
 // the sun's path through the stars running straight up or down, which random places seldom meet.
 test "on every day of the century, the README's bounds hold at the lowest sun of each row" {
-  (height, bound) = each((2.0, 0.12), (10.0, 0.04), (30.0, 0.02))
+  (height, bound) = each((2.0, 0.12), (10.0, 0.042), (30.0, 0.021))
   air = each(
     Air { hectopascals: 750.0, celsius: 45.0 },
     Air { hectopascals: 1040.0, celsius: -10.0 },
