@@ -68,10 +68,10 @@ int main(void) {
 
 A mirror parks face up, or as nearly as its limits allow. But a parked mirror still reflects, so if
 that would put its beam within 15° of the tower, it tilts away. If the time or the site is bad, the
-sun could be anywhere, so it turns its back on the tower. When no such pose is found,
-`is_beam_clear` is false, and someone should look at the mirror. **Keep calling while it's parked,**
-since the pose can change as the sun moves. With `bad_limits` there's no pose, because no angle is
-known to be safe.
+sun could be anywhere, so it turns away from the tower as far as it can. It tries 81 poses, and if
+none is clear, `is_beam_clear` is false and someone should look at the mirror. **Keep calling while
+it's parked,** since the pose can change as the sun moves. With `bad_limits` there's no pose,
+because no angle is known to be safe.
 
 ## Accuracy
 
@@ -97,14 +97,17 @@ That's the middle of the beam, and the receiver has to be large enough for the r
 - An error in a motor or its mount moves the beam by up to twice as much. Calibrate every mount to
   the site's north and vertical, since the local vertical tilts by 0.009° for each kilometer.
 
-The library doesn't know about wind, shadows or the tower's width. **It gives poses and not paths,**
-so a beam may cross the tower while its mirror is turning, in the demo too.
+The library doesn't know about wind, shadows or the tower's width, so a mirror that's closer than
+four times the tower's radius can light it with a beam that's called clear. Nor can it tell that a
+clock is wrong, if its time is in range. **It gives poses and not paths,** so a beam may stay on the
+tower for minutes while its mirror is turning. That happens in the demo too, which doesn't count it.
 
 ## What's proved, and what isn't
 
 The claims on `aim` are written in the terms of rules.stet, which states the ranges and the geometry
 apart from the code. Two things are beyond all of the proofs: whether the library's sun is where the
-real one is, and whether sines, cosines and arctangents are right.
+real one is, and whether sines, cosines and arctangents are right. The proofs about the tower take
+as given that angles make directions that are one unit long.
 
 **Proved, for every input:**
 - No answer, to track or to park, is outside the motors' limits. There's a pose whenever they're
@@ -121,7 +124,10 @@ real one is, and whether sines, cosines and arctangents are right.
 - Given unit directions to the sun and the receiver, the facing that's computed reflects one into
   the other, to a part in a billion.
 - A parked mirror gets the first of 81 poses that passes the check below. If none does, it gets the
-  one that comes nearest, and `is_beam_clear` is false. With `bad_position` it gets the usual pose.
+  one that the check scores best, and `is_beam_clear` is false. With `bad_position` it gets the
+  usual pose.
+- With a bad time or site, a mirror parks with its back or its edge to the whole tower, if any of
+  those poses does.
 - Every call ends, and none panics. C has to pass valid pointers.
 
 **Checked on every call,** with a proof that the check is never skipped, and of what passing means:
@@ -131,7 +137,7 @@ real one is, and whether sines, cosines and arctangents are right.
   One that passes is 15°, less rounding, from every point of a line straight down from the receiver.
   With a bad time or site, that holds for any sun in front of the mirror. Otherwise it holds for the
   library's sun, which is taken to give no beam once it's over 3° below the horizon or 1° behind the
-  mirror. This proof takes as given that angles make directions that are one unit long.
+  mirror.
 
 **Only tested:**
 - Where the sun is, by day and by night, and turning directions into angles and back. A separate ray
@@ -140,7 +146,10 @@ real one is, and whether sines, cosines and arctangents are right.
 - That `failed_check` is never given.
 - That the parking check passes a beam that's over 15° from the tower, and that a clear pose is
   found when the motors have a quarter turn and full tilt, and the time and the site are good.
+- That the pose which scores best is really the safest of the 81, and that rounding doesn't send a
+  parked mirror back and forth between poses.
 - That a motor with a turn and a half of travel doesn't unwind within a quarter turn of the
-  receiver's bearing. It can unwind further round, at the end of its travel.
+  receiver's bearing. Further round, it unwinds at the end of its travel or half a turn from that
+  bearing, whichever comes first.
 - The C controller and the demo, on a 64-bit Linux computer and not on a real controller. The demo's
   exit code is tried with one answer of the day spoiled, by hosts/c/faults.c.

@@ -77,8 +77,8 @@ export fn aim(
     rules.is_best_fit(pose, rules.aiming_pose(sun, line), limits, rules.upright_pose(line).azimuth)
   }
 
-  // **Parked light.** A beam that's called clear was judged by the real sun, or for any sun, and is
-  // 15° from every part of the tower.
+  // **Parked light.** A beam that's called clear was judged by the library's sun, or for any sun,
+  // and is 15° from every part of the tower.
   claim if result is :park(park) and park.is_beam_clear {
     park.pose is some(pose)
       and rules.are_good_positions(mirror, receiver)
