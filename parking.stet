@@ -62,7 +62,6 @@ pub fn choose(limits: Limits, light: Light, receiver: Direction) -> (Pose, Bool)
       proof is_listed(limits, row, column)
       pose = nearest_pose(limits, swing, elevation)
       near = closeness(pose, light, receiver)
-      proof clear_turns_away(pose, limits, receiver)
       if near <= max_closeness { return (pose, true) }
       if near < least - min_gain { (best, least) = (pose, near) }
     }

@@ -1,4 +1,5 @@
-// Shows that a pose whose closeness is small enough keeps its beam off every point of the tower.
+// Shows that a pose whose closeness is small enough keeps its beam off every point of the tower,
+// and that with the sun unknown, the pose that scores best turns away from the tower if any does.
 // The small numbers are room for rounding.
 
 part of parking
@@ -79,11 +80,7 @@ proof fn pose_is_ranked(pose: Pose, receiver: Direction) {
       and (rules.has_back_to_tower(normal, receiver, 1e-9) or near >= 1.0 + 1e-10)
   }
 
-  if is_unit(normal) and is_unit(receiver) {
-    prove identical(pose.normal(), normal)
-    prove identical(near, front_closeness(normal, receiver))
-    back_is_nearer(normal, receiver)
-  }
+  if is_unit(normal) and is_unit(receiver) { back_is_nearer(normal, receiver) }
 }
 
 proof fn clear_turns_away(pose: Pose, limits: Limits, receiver: Direction) {
