@@ -131,6 +131,24 @@ test "each kind of bad input parks with its own reason" {
   expect reason(aim(each(0, noon() * 1000), nevada, north_mirror, tower, free)) == :bad_time
 }
 
+// The times are the start of 2000, a day in 2003, and the site's midnight and the last second on
+// the last day of 2019.
+test "a clock that has reset to 2000 parks the mirror with its back to the tower" {
+  when = each(946_684_800, 1_066_419_030, 1_577_779_200, 1_577_836_799)
+  pose = Pose { azimuth: 360.0, elevation: 45.0 }
+  expect aim(when, nevada, north_mirror, tower, free)
+    == :park(Parking { reason: :bad_time, pose, is_beam_clear: true })
+
+  expect reason(aim(when, Site { ..nevada, latitude: 91.0 }, north_mirror, tower, free))
+    == :bad_site
+}
+
+test "a mirror tracks in the first second of 2020" {
+  command = aim(1_577_836_800, nevada, north_mirror, tower, free)
+  :track(pose) = command else panic("it should track")
+  expect pose.azimuth.is_near(208.21, 0.005) and pose.elevation.is_near(14.75, 0.005)
+}
+
 test "if several reasons to park apply, the first is given" {
   night = noon() + 12 * 3600
   nowhere = Site { ..nevada, latitude: 91.0 }
