@@ -102,6 +102,13 @@ export fn aim(
     }
   }
 
+  // **Reset clock.** Before 2020 the real sun could be anywhere, so nothing may rely on one.
+  claim if rules.is_before_2020(unix_seconds) {
+    result is :park(park)
+      and (not park.is_beam_clear
+        or park.pose is some(pose) and rules.spares_tower(pose, :unknown, line))
+  }
+
   // **First reason.** If there's any reason to park, the mirror parks and the first one is given.
   spec due = rules.input_fault(unix_seconds, site, mirror, receiver, limits)
     else if sun_now is some(sun) { rules.obstacle(sun, line, limits) } else { none }

@@ -31,6 +31,9 @@ pub spec fn is_good_time(unix_seconds: Int) -> Bool {
   10_957 * 86_400 <= unix_seconds < (10_957 + 36_525) * 86_400
 }
 
+// The year 2020 begins 18,262 days after 1970 does.
+pub spec fn is_before_2020(unix_seconds: Int) -> Bool { unix_seconds < 18_262 * 86_400 }
+
 // Returns the meters east, north and up from one point to another.
 pub spec fn gap(from: Position, to: Position) -> Vec3<F64> {
   vec3(to.east - from.east, to.north - from.north, to.up - from.up)

@@ -149,6 +149,27 @@ test "a parked mirror that's called clear doesn't light the tower, even if the c
   expect checked > 5000
 }
 
+// A clock that has reset runs on from 2000, so it may say any time in the years that follow.
+test "a clock that says 2000 to 2019 is treated like one that was never set" {
+  var rng = random.new(11), called_clear = 0
+  for _ in 0..20_000 {
+    (scene, limits) = (any_scene(edit rng), any_limits(edit rng))
+    told = Scene { ..scene, time: first_time + rng.below(7305 * 86_400) }
+    expect told.command(limits) == Scene { ..scene, time: 0 }.command(limits)
+
+    :park(park) = told.command(limits) else panic("it should park")
+    expect park.reason == :bad_time
+    if not park.is_beam_clear { continue }
+
+    // The light comes from the real sun, and not from the one that the clock implies.
+    pose = park.pose else panic("the limits are valid")
+    for depth in [0.0, 10.0, 50.0, 100.0, 250.0] { expect scene.miss(pose, depth) > 14.98 }
+    called_clear += 1
+  }
+
+  expect called_clear > 5000
+}
+
 // So close in, no pose has all of the tower 15° behind it. Lying flat would light the receiver.
 test "a mirror at the foot of the tower turns its back on it when the clock is lost" {
   scene = Scene {
