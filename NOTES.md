@@ -25,9 +25,6 @@
   one that was tracking stays put and its beam drifts off the receiver, sometimes onto the tower.
   With a bad position it lies flat, which can light the tower too. Both raise the alarm. The
   firmware could keep a safe pose of its own for these.
-- **Can a controller's clock reset to 1 January 2000?** Many clock chips do. That's a valid time, so
-  the mirror would be told to track the wrong sun. If so, the firmware has to check its clock, or
-  the first supported year should be moved up.
 - **Does it matter that a mirror facing exactly straight up may be parked?** Any azimuth would do
   then, but only one and its tipped twin are tried, which is an exception to rule 7. It lasts for a
   single call, and took a receiver that was placed for the purpose.
@@ -41,6 +38,8 @@
 5. A parked mirror doesn't shine on the tower. If the library can't make sure of that, it says so.
 6. Nonsense from the firmware gets an instruction to park and the reason, and never a crash.
 7. A mirror that can safely reach its target isn't parked.
+8. With a time before 2020, no mirror is told to track, and no beam is called clear unless it's
+   clear for any sun.
 
 ## Other rules
 - If several reasons to park apply, the first in `Reason`'s order is given, so bad input is reported

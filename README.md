@@ -11,7 +11,7 @@ stet release heliostat.stet --lib c --freestanding -o dist/c
 cc -O2 -Idist/c hosts/c/demo.c hosts/c/controller.c dist/c/heliostat_rt.c dist/c/libheliostat.a \
   -lm -o dist/demo
 dist/demo                           # Midsummer in Nevada
-dist/demo -22.77 -69.48 2027-12-21  # Any latitude, longitude and date
+dist/demo -22.77 -69.48 2027-12-21  # Any latitude and longitude, and a day in 2020 to 2099
 ```
 
 It runs four mirrors from dawn to dusk. It prints their angles at each hour and each change, and
@@ -45,11 +45,13 @@ int main(void) {
 }
 ```
 
-`heliostat_sun_position(now, &site)` gives the sun's azimuth and elevation alone.
+`heliostat_sun_position(now, &site)` gives the sun's azimuth and elevation alone. It takes any time
+from `heliostat_first_time` to `heliostat_last_time`. `heliostat_aim` only starts at
+`heliostat_first_aim_time`, since many clock chips go back to 2000 when their battery fails.
 
 | Value | Meaning | Range |
 |-|-|-|
-| Time | Seconds since 1970, in UTC | The years 2000 to 2099 |
+| Time | Seconds since 1970, in UTC | The years 2020 to 2099 for `heliostat_aim`, and 2000 to 2099 for `heliostat_sun_position` |
 | Site | Degrees, with north and east positive | ±90 and ±180 |
 | Position | Meters east, true north and up from the site. A mirror's is its center, where its axes cross | ±100 km |
 | Azimuth | The way the mirror faces, in degrees clockwise from true north. Travel past north is written like -100 to 100 | ±720 |
@@ -114,6 +116,7 @@ as given that angles make directions that are one unit long.
   valid.
 - Input is refused exactly when it's outside the ranges above, or the two positions are under 1 mm
   apart.
+- With a time before 2020, a mirror is never told to track.
 - If any reason to park applies, the mirror parks and the first is given. So it never tracks unless
   the library's sun is at least 2° high, and never settles for a pose that's only near its aim.
 - If none applies, it tracks, unless the aim's own angles fail the check below. An aim is out of

@@ -27,13 +27,17 @@ pub type Reason =
   | bad_limits     // They're backward, out of range or not numbers.
   | bad_position   // One is out of range or not a number, or the two are the same.
   | bad_site       // The latitude or the longitude is out of range or not a number.
-  | bad_time       // It's outside the years 2000 to 2099.
+  | bad_time       // It's outside the years 2020 to 2099.
   | sun_down       // The middle of the sun isn't above the horizon.
   | sun_too_low    // It's under 2° high, where the air bends its light unpredictably.
   | grazing_light  // The mirror would have to be within 1° of edge-on to the sun.
   | out_of_reach   // The aim is beyond the motors' travel.
   // The angles didn't lead back to the receiver, which would be a fault in the library.
   | failed_check
+
+// The start of 2020, which is the earliest time that `aim` believes. A clock that was never set
+// usually says 1970, and one whose battery has failed often starts again from 2000.
+export const first_aim_time = 1_577_836_800
 
 // The lowest that the sun can be tracked, in degrees.
 const min_elevation = 2.0
@@ -53,7 +57,12 @@ export fn aim(
   receiver: Position,
   limits: Limits,
 ) -> Command {
-  spec sun_now = sun_position(unix_seconds, site)
+  spec sun_now = if rules.is_before_2020(unix_seconds) {
+    none
+  } else {
+    sun_position(unix_seconds, site)
+  }
+
   spec line = rules.line(mirror, receiver)
 
   // **On target.** The angles that are given send the light to the receiver.
@@ -131,7 +140,8 @@ export fn aim(
     is_beam_clear: false,
   })
 
-  sun = sun_position(unix_seconds, site)
+  believed = if unix_seconds >= first_aim_time { sun_position(unix_seconds, site) } else { none }
+  sun = believed
     else return park(if site.is_valid() { :bad_time } else { :bad_site }, :unknown, target, limits)
 
   pose = tracking_pose(sun, target, limits) catch reason {

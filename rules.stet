@@ -237,7 +237,7 @@ pub spec fn input_fault(
   if not are_good_limits(limits) { return :bad_limits }
   if not are_good_positions(mirror, receiver) { return :bad_position }
   if not is_good_site(site) { return :bad_site }
-  if not is_good_time(unix_seconds) { return :bad_time }
+  if is_before_2020(unix_seconds) or not is_good_time(unix_seconds) { return :bad_time }
   none
 }
 

@@ -11,8 +11,7 @@ pub data Site { latitude: F64, longitude: F64 }
 // 360, and elevation is above the horizon.
 pub data SunPosition { azimuth: F64, elevation: F64 }
 
-// The accuracy is only known from the start of 2000 to the end of 2099. A clock that was never set
-// usually says 1970, so this catches that too.
+// The accuracy is only known from the start of 2000 to the end of 2099.
 export const first_time = 946_684_800
 export const last_time = 4_102_444_799
 

@@ -26,7 +26,7 @@ for date in 2027-03-20 2027-06-21 2027-09-23 2027-12-21; do
   done
 done
 
-# In every time zone, a day runs exactly when all of it is within 2000 to 2099. At the South Pole,
+# In every time zone, a day runs exactly when all of it is within 2020 to 2099. At the South Pole,
 # those days begin and end with the sun up.
 expect_day() {
   code=0
@@ -36,10 +36,15 @@ expect_day() {
 
 for zone in $(seq -12 12); do
   expect_day 2 "$zone" 1999-12-31
-  expect_day "$((zone <= 0 ? 0 : 2))" "$zone" 2000-01-01
+  expect_day 2 "$zone" 2000-01-01
+  expect_day 2 "$zone" 2019-12-31
+  expect_day "$((zone <= 0 ? 0 : 2))" "$zone" 2020-01-01
   expect_day "$((zone >= 0 ? 0 : 2))" "$zone" 2099-12-31
   expect_day 2 "$zone" 2100-01-01
 done
+
+dist/demo 0 0 2020-01-01 > /dev/null
+dist/demo 0 0 2099-12-31 > /dev/null
 
 # One bad answer in a day is enough, from any mirror. The receiver's radius is 4 m.
 cc -O2 -Wall -Wextra -Werror -Idist/c hosts/c/demo.c hosts/c/faults.c \
@@ -58,8 +63,9 @@ for mirror in 0 1 2 3; do
 done
 
 for arguments in "1" "91 0 2027-01-01" "0 nan 2027-01-01" "0 0 2027-02-30" "0 0 1999-12-31" \
-  "0 90 2000-01-01" "0 -90 2099-12-31"; do
+  "0 90 2000-01-01" "0 -90 2099-12-31" "0 0 2019-12-31" "0 15 2020-01-01"; do
   code=0
-  dist/demo $arguments 2> /dev/null || code=$?
+  dist/demo $arguments 2> dist/usage.txt || code=$?
   test "$code" = 2
+  grep -q "2020 to 2099" dist/usage.txt
 done

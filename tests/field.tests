@@ -3,7 +3,7 @@
 
 import random { Rng }
 import vectors { Vec3, vec3 }
-import /heliostat { Command, aim }
+import /heliostat { Command, aim, first_aim_time }
 import /mount { Limits, Pose, Travel }
 import /optics { Position }
 import /reference
@@ -24,7 +24,7 @@ fn any_position(edit rng: Rng, reach: F64) -> Position {
 
 fn any_scene(edit rng: Rng) -> Scene {
   Scene {
-    time: first_time + rng.below(36_525) * 86_400 + rng.below(86_400),
+    time: first_aim_time + rng.below(29_220) * 86_400 + rng.below(86_400),
     site: Site {
       latitude: uniform(edit rng, -90.0, 90.0),
       longitude: uniform(edit rng, -180.0, 180.0),
@@ -95,7 +95,7 @@ test "a mirror that's on target lights the receiver, in either hemisphere and an
     :track(pose) = scene.command(any_limits(edit rng)) else continue
     expect scene.sun().1 > 1.988 and scene.miss(pose, 0.0) < 0.012
 
-    month = (scene.time - first_time) / 2_629_746 % 12
+    month = (scene.time - first_aim_time) / 2_629_746 % 12
     tracked.increment((scene.site.latitude > 0.0, month))
   }
 

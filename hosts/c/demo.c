@@ -144,7 +144,7 @@ static bool parse_date(const char *text, int64_t *seconds) {
 static int usage(void) {
   fputs("Usage: demo [LATITUDE LONGITUDE YYYY-MM-DD]\n"
         "Latitude is -90 to 90, longitude is -180 to 180, and the whole local day has to be\n"
-        "within the years 2000 to 2099 in UTC.\n", stderr);
+        "within the years 2020 to 2099 in UTC.\n", stderr);
   return 2;
 }
 
@@ -165,7 +165,8 @@ int main(int count, char **arguments) {
 
   // Start near local midnight, on a whole hour.
   midnight -= lround(site.longitude / 15) * HOUR;
-  if (midnight < heliostat_first_time || midnight + DAY - 1 > heliostat_last_time) return usage();
+  if (midnight < heliostat_first_aim_time) return usage();
+  if (midnight + DAY - 1 > heliostat_last_time) return usage();
 
   Mirror mirrors[MIRROR_COUNT] = {
       install("400 m north", site, 0, 400, 180),

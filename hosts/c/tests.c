@@ -84,7 +84,8 @@ static void test_nonsense_parks_and_doesnt_crash(void) {
     EXPECT(limits.motors.azimuth == 180 && limits.motors.elevation == 90);
   }
 
-  const int64_t times[] = {INT64_MIN, heliostat_first_time - 1, heliostat_last_time + 1, INT64_MAX};
+  const int64_t times[] = {INT64_MIN, heliostat_first_time - 1, heliostat_first_time,
+                           heliostat_first_aim_time - 1, heliostat_last_time + 1, INT64_MAX};
   for (size_t i = 0; i < sizeof times / sizeof *times; i++) {
     Controller clock = NEVADA;
     controller_tick(&clock, times[i]);
