@@ -19,6 +19,11 @@ for status in "sun down" "sun too low" "turning" "ON TARGET" "out of reach"; do
   grep -q "$status" dist/day.txt
 done
 
+# The southwest mirror's azimuth motor can't keep up as it passes near facing straight up.
+code=0
+dist/demo 38.24 -117.36 2027-10-17 > dist/day.txt || code=$?
+test "$code" = 1 || { echo "On a day that lights the tower, the demo exited with $code."; exit 1; }
+
 # The demo fails if a beam misses, or a parked one isn't clear.
 for date in 2027-03-20 2027-06-21 2027-09-23 2027-12-21; do
   for latitude in 38.24 0 -22.77 -90; do
