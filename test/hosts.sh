@@ -19,37 +19,97 @@ for status in "sun down" "sun too low" "turning" "ON TARGET" "out of reach"; do
   grep -q "$status" dist/day.txt
 done
 
-# The southwest mirror's azimuth motor can't keep up as it passes near facing straight up.
-code=0
-dist/demo 38.24 -117.36 2027-10-17 > dist/day.txt || code=$?
-test "$code" = 1 || { echo "On a day that lights the tower, the demo exited with $code."; exit 1; }
+fail() {
+  echo "$1"
+  exit 1
+}
 
-# The demo fails if a beam misses, or a parked one isn't clear.
+# Prints one column of the summary in dist/day.txt, counting back from the end of each row.
+summary() {
+  awk -v back="$1" '/ to .* h .* m / { print $(NF - back) }' dist/day.txt
+}
+
+worst_misses() { summary 5; }
+unsafe_parking() { summary 3; }
+on_tower() { summary 1; }
+
+# Prints what dist/day.txt says about the tower, in the words of tower_model.c.
+tower_report() {
+  awk -F '|' '/^[0-9][0-9]:/ {
+    for (i = 0; i < 4; i++) {
+      is_lit = $(i + 2) ~ /TOWER LIT/
+      if (is_lit != was_lit[i] + 0 && $(i + 2) ~ /[*]/) {
+        print substr($1, 1, 8), "mirror", i, is_lit ? "starts" : "stops"
+      }
+      was_lit[i] = is_lit
+    }
+  }' dist/day.txt
+  on_tower | awk '{ print "mirror", NR - 1, "for", $1, "s" }'
+}
+
+link tower_model
+
+# Runs a day into dist/day.txt. The demo has to report the same light on the tower as the model, and
+# exit with 1 exactly when there's any. No beam may miss, and every parked one has to be clear.
+expect_day() {
+  dist/tower_model "$@" > dist/model.txt
+  expected=0
+  if grep -q starts dist/model.txt; then expected=1; fi
+
+  code=0
+  dist/demo "$@" > dist/day.txt || code=$?
+  test "$code" = "$expected" || fail "For $*, the demo exited with $code and not $expected."
+  tower_report | diff dist/model.txt - || fail "For $*, the demo and the model disagree."
+  test "$(worst_misses | grep -c '^[0-3][.]')" = 4 || fail "For $*, a beam missed."
+  test "$(unsafe_parking | grep -cx 0)" = 4 || fail "For $*, a parked beam wasn't clear."
+}
+
+expect_usage() {
+  code=0
+  dist/demo "$@" > /dev/null 2> dist/usage.txt || code=$?
+  test "$code" = 2 || fail "For $*, the demo exited with $code and not 2."
+  grep -q "2020 to 2099" dist/usage.txt || fail "For $*, the demo didn't print its usage."
+}
+
+# Expects a report that matches this pattern, once its lines are joined.
+expect_report() {
+  tower_report | tr '\n' ' ' | grep -Eqx "$1 " || fail "The demo reported: $(tower_report)"
+}
+
+# The southwest mirror's azimuth motor can't keep up as it passes near facing straight up.
+expect_day 38.24 -117.36 2027-10-17
+expect_report "22:0[78]:.. mirror 2 starts 22:1[67]:.. mirror 2 stops \
+mirror 0 for 0 s mirror 1 for 0 s mirror 2 for (5[23].|540) s mirror 3 for 0 s"
+
+# The east mirror's beam crosses the tower as it turns from its parking pose.
+expect_day 38.24 -117.36 2027-03-20
+expect_report "14:12:.. mirror 1 starts 14:12:.. mirror 1 stops \
+mirror 0 for 0 s mirror 1 for 1[3-7] s mirror 2 for 0 s mirror 3 for 0 s"
+
 for date in 2027-03-20 2027-06-21 2027-09-23 2027-12-21; do
-  for latitude in 38.24 0 -22.77 -90; do
-    dist/demo "$latitude" -69.48 "$date" > /dev/null
-  done
+  for latitude in 38.24 0 -22.77 -90; do expect_day "$latitude" -69.48 "$date"; done
 done
+
+# Days that are scattered over the globe and the century, with both outcomes among them.
+lit_days=0
+for n in $(seq 40); do
+  date=$(printf %d-%02d-%02d $((2021 + n * 29 % 78)) $((1 + n * 5 % 12)) $((1 + n * 11 % 28)))
+  expect_day $((n * 67 % 181 - 90)) $((n * 139 % 361 - 180)) "$date"
+  lit_days=$((lit_days + code))
+done
+test "$lit_days" -ge 5 && test "$lit_days" -le 35 || fail "$lit_days of 40 days lit the tower."
 
 # In every time zone, a day runs exactly when all of it is within 2020 to 2099. At the South Pole,
 # those days begin and end with the sun up.
-expect_day() {
-  code=0
-  dist/demo -90 "$(($2 * 15))" "$3" > /dev/null 2>&1 || code=$?
-  test "$code" = "$1" || { echo "On $3 in zone $2, the demo exited with $code."; exit 1; }
-}
-
 for zone in $(seq -12 12); do
-  expect_day 2 "$zone" 1999-12-31
-  expect_day 2 "$zone" 2000-01-01
-  expect_day 2 "$zone" 2019-12-31
-  expect_day "$((zone <= 0 ? 0 : 2))" "$zone" 2020-01-01
-  expect_day "$((zone >= 0 ? 0 : 2))" "$zone" 2099-12-31
-  expect_day 2 "$zone" 2100-01-01
+  place="-90 $((zone * 15))"
+  for date in 1999-12-31 2000-01-01 2019-12-31 2100-01-01; do expect_usage $place "$date"; done
+  if [ "$zone" -le 0 ]; then expect_day $place 2020-01-01; else expect_usage $place 2020-01-01; fi
+  if [ "$zone" -ge 0 ]; then expect_day $place 2099-12-31; else expect_usage $place 2099-12-31; fi
 done
 
-dist/demo 0 0 2020-01-01 > /dev/null
-dist/demo 0 0 2099-12-31 > /dev/null
+expect_day 0 0 2020-01-01
+expect_day 0 0 2099-12-31
 
 # One bad answer in a day is enough, from any mirror. The receiver's radius is 4 m.
 cc -O2 -Wall -Wextra -Werror -Idist/c hosts/c/demo.c hosts/c/faults.c \
@@ -69,8 +129,5 @@ done
 
 for arguments in "1" "91 0 2027-01-01" "0 nan 2027-01-01" "0 0 2027-02-30" "0 0 1999-12-31" \
   "0 90 2000-01-01" "0 -90 2099-12-31" "0 0 2019-12-31" "0 15 2020-01-01"; do
-  code=0
-  dist/demo $arguments 2> dist/usage.txt || code=$?
-  test "$code" = 2
-  grep -q "2020 to 2099" dist/usage.txt
+  expect_usage $arguments
 done
