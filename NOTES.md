@@ -1,11 +1,15 @@
 # Notes
 
 ## Open questions
+- **Should a beam that crosses the tower between two seconds fail the demo's day?** The demo judges
+  each whole second, as the owner asked, so that's what "meets" means in rule 9. A far mirror's beam
+  can cross in less. Traced every 0.01 s, 22 of the 127 days that pass in Nevada in 2027 have such a
+  flash. The longest is 0.8 s, from the east mirror on 2027-03-05.
 - **Who keeps the beam off the tower while a mirror is turning?** The library isn't told where the
   motors are, so it answers with a pose and not a path, and the demo's firmware drives straight
   there. Over a year in Nevada, that puts the southwest mirror's beam on a tower 10 m wide on 133
   days. The worst is 7 minutes on 2027-10-17, when the mirror is nearly flat and its azimuth motor
-  can't keep up. The demo shows "turning", and exits with 0. A motor also unwinds by a whole turn
+  can't keep up. The demo fails that day. A motor also unwinds by a whole turn
   when its mirror faces directly away from the receiver's bearing, even with travel to spare. To
   prevent either, the firmware has to plan paths, or tell the library the motors' angles and speed.
 - **How large is the receiver?** The spec gives only its position. So the library aims the middle of
@@ -40,6 +44,7 @@
 7. A mirror that can safely reach its target isn't parked.
 8. With a time before 2020, no mirror is told to track, and no beam is called clear unless it's
    clear for any sun.
+9. The demo never exits with 0 on a day when a beam meets its tower.
 
 ## Other rules
 - If several reasons to park apply, the first in `Reason`'s order is given, so bad input is reported
@@ -61,5 +66,7 @@
 - A parked beam counts until the sun is 3° below the horizon, or 1° behind the mirror, since the
   sun's edge can light a mirror that its middle doesn't.
 - With `bad_position` the tower can't be located, so the usual pose is given and never called clear.
-- The demo exits with 1 if a beam on target misses by over 4 m or a parked one isn't clear, and with
-  2 for bad arguments.
+- `TOWER LIT` only replaces the demo's status. The tick still counts toward the mirror's hours on
+  target, its worst miss and its unsafe parking.
+- A row of the demo's table has the time at which its tick begins, and the motors' angles at its
+  end.

@@ -15,8 +15,18 @@ dist/demo -22.77 -69.48 2027-12-21  # Any latitude and longitude, and a day in 2
 ```
 
 It runs four mirrors from dawn to dusk. It prints their angles at each hour and each change, and
-then each mirror's hours on target and worst miss. hosts/c/controller.c is the firmware with its
-simulated motors, and test/hosts.sh builds and runs the C tests.
+then each mirror's hours on target, worst miss, unsafe parking and seconds on the tower.
+hosts/c/controller.c is the firmware with its simulated motors, and test/hosts.sh builds and runs
+the C tests.
+
+The demo's tower is a solid cylinder under the receiver, 5 m in radius and 146 m high. At every
+second, whatever a mirror is doing, the middle of its beam is traced from the library's sun and the
+motors' angles at that moment. A tick in which it meets the tower reads `TOWER LIT`. A beam that
+crosses the tower between two seconds isn't seen.
+
+The demo exits with 1 if a mirror has any second on the tower, a beam on target misses by over 4 m
+or a parked one isn't clear, and with 2 for bad arguments. Its motors drive straight to each pose,
+so many days do light the tower: 238 of them in Nevada in 2027, including 17 October.
 
 ## Call it
 
@@ -102,7 +112,7 @@ That's the middle of the beam, and the receiver has to be large enough for the r
 The library doesn't know about wind, shadows or the tower's width, so a mirror that's closer than
 four times the tower's radius can light it with a beam that's called clear. Nor can it tell that a
 clock is wrong, if its time is in range. **It gives poses and not paths,** so a beam may stay on the
-tower for minutes while its mirror is turning. That happens in the demo too, which doesn't count it.
+tower for minutes while its mirror is turning. The demo counts that, and doesn't prevent it.
 
 ## What's proved, and what isn't
 
@@ -155,4 +165,5 @@ as given that angles make directions that are one unit long.
   receiver's bearing. Further round, it unwinds at the end of its travel or half a turn from that
   bearing, whichever comes first.
 - The C controller and the demo, on a 64-bit Linux computer and not on a real controller. The demo's
-  exit code is tried with one answer of the day spoiled, by hosts/c/faults.c.
+  light on the tower is compared with a separate model, hosts/c/tower_model.c, on over 80 days. Its
+  exit code is also tried with one answer of the day spoiled, by hosts/c/faults.c.

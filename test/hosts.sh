@@ -117,8 +117,9 @@ cc -O2 -Wall -Wextra -Werror -Idist/c hosts/c/demo.c hosts/c/faults.c \
 
 expect_exit() {
   code=0
-  FAULT=$2 dist/faulty_demo 38.24 -117.36 2027-12-21 > /dev/null || code=$?
-  test "$code" = "$1" || { echo "With the fault '$2', the demo exited with $code."; exit 1; }
+  FAULT=$2 dist/faulty_demo 38.24 -117.36 2027-06-21 > dist/day.txt || code=$?
+  test "$code" = "$1" || fail "With the fault '$2', the demo exited with $code."
+  test "$(on_tower | grep -cx 0)" = 4 || fail "The fault '$2' lit the tower."
 }
 
 for mirror in 0 1 2 3; do

@@ -5,17 +5,17 @@
 static const double DEGREES_PER_SECOND = 0.25;
 static const double RADIANS_PER_DEGREE = 3.14159265358979323846 / 180;
 
-// Runs a motor toward its goal for one tick, and returns whether it got there.
-static bool run_motor(double *angle, double goal) {
-  double step = DEGREES_PER_SECOND * TICK_SECONDS;
+// Runs a motor toward its goal for some seconds, and returns whether it got there.
+static bool run_motor(double *angle, double goal, int seconds) {
+  double step = DEGREES_PER_SECOND * seconds;
   bool arrives = fabs(goal - *angle) <= step;
   *angle = arrives ? goal : *angle + copysign(step, goal - *angle);
   return arrives;
 }
 
-static bool run_motors(Controller *controller, heliostat_Pose goal) {
-  bool has_turned = run_motor(&controller->motors.azimuth, goal.azimuth);
-  bool has_tilted = run_motor(&controller->motors.elevation, goal.elevation);
+static bool run_motors(heliostat_Pose *motors, heliostat_Pose goal, int seconds) {
+  bool has_turned = run_motor(&motors->azimuth, goal.azimuth, seconds);
+  bool has_tilted = run_motor(&motors->elevation, goal.elevation, seconds);
   return has_turned && has_tilted;
 }
 
@@ -23,11 +23,15 @@ void controller_tick(Controller *controller, int64_t now) {
   heliostat_Command command = heliostat_aim(now, &controller->site, &controller->mirror,
                                             &controller->receiver, &controller->limits);
   controller->command = command;
+  controller->tick_start = controller->motors;
+  controller->tick_time = now;
 
+  heliostat_Pose *motors = &controller->motors;
   if (command.kind == heliostat_Command_track) {
-    controller->state = run_motors(controller, command.track) ? ON_TARGET : TURNING;
+    controller->state = run_motors(motors, command.track, TICK_SECONDS) ? ON_TARGET : TURNING;
   } else if (command.park.pose.is_some) {
-    controller->state = run_motors(controller, command.park.pose.value) ? PARKED : TURNING;
+    heliostat_Pose goal = command.park.pose.value;
+    controller->state = run_motors(motors, goal, TICK_SECONDS) ? PARKED : TURNING;
   } else {
     // The limits can't be trusted, so any move could hit an end stop.
     controller->state = PARKED;
@@ -50,18 +54,56 @@ static Vector scale_minus(Vector a, double scale, Vector b) {
   return (Vector){a.east * scale - b.east, a.north * scale - b.north, a.up * scale - b.up};
 }
 
-double controller_miss(const Controller *controller, int64_t now) {
-  heliostat_SunPositionOrNone found = heliostat_sun_position(now, &controller->site);
-  if (!found.is_some || found.value.elevation <= 0) return INFINITY;
+// Finds the way that light leaves a mirror. Returns false if the sun is down or behind it.
+static bool find_beam(const heliostat_Site *site, heliostat_Pose pose, int64_t now, Vector *beam) {
+  heliostat_SunPositionOrNone found = heliostat_sun_position(now, site);
+  if (!found.is_some || found.value.elevation <= 0) return false;
 
   Vector sun = direction(found.value.azimuth, found.value.elevation);
-  Vector normal = direction(controller->motors.azimuth, controller->motors.elevation);
-  Vector beam = scale_minus(normal, 2 * dot(sun, normal), sun);
+  Vector normal = direction(pose.azimuth, pose.elevation);
+  *beam = scale_minus(normal, 2 * dot(sun, normal), sun);
+  return dot(sun, normal) > 0;
+}
 
+static Vector line_to_receiver(const Controller *controller) {
   heliostat_Position from = controller->mirror, to = controller->receiver;
-  Vector line = {to.east - from.east, to.north - from.north, to.up - from.up};
-  if (dot(sun, normal) <= 0 || dot(beam, line) <= 0) return INFINITY;
+  return (Vector){to.east - from.east, to.north - from.north, to.up - from.up};
+}
+
+double controller_miss(const Controller *controller, int64_t now) {
+  Vector beam, line = line_to_receiver(controller);
+  if (!find_beam(&controller->site, controller->motors, now, &beam)) return INFINITY;
+  if (dot(beam, line) <= 0) return INFINITY;
 
   Vector gap = scale_minus(beam, dot(beam, line), line);
   return sqrt(dot(gap, gap));
+}
+
+static bool meets_tower(const Controller *controller, Vector beam, Tower tower) {
+  // Seen from above, the tower's axis is `ahead` meters along the beam and `aside` meters off it.
+  Vector line = line_to_receiver(controller);
+  double level = hypot(beam.east, beam.north);
+  if (level == 0) return false;
+  double ahead = (line.east * beam.east + line.north * beam.north) / level;
+  double aside = (line.east * beam.north - line.north * beam.east) / level;
+  if (ahead <= 0 || fabs(aside) > tower.radius) return false;
+
+  // These are the beam's heights as it enters the tower's outline and as it leaves.
+  double half_chord = sqrt(tower.radius * tower.radius - aside * aside), slope = beam.up / level;
+  double enters = controller->mirror.up + (ahead - half_chord) * slope;
+  double leaves = controller->mirror.up + (ahead + half_chord) * slope;
+  return fmin(enters, leaves) <= tower.height && fmax(enters, leaves) >= 0;
+}
+
+int controller_seconds_on_tower(const Controller *controller, Tower tower) {
+  int seconds = 0;
+  for (int elapsed = 0; elapsed < TICK_SECONDS; elapsed++) {
+    heliostat_Pose pose = controller->tick_start;
+    run_motors(&pose, controller->motors, elapsed);
+
+    Vector beam;
+    seconds += find_beam(&controller->site, pose, controller->tick_time + elapsed, &beam) &&
+               meets_tower(controller, beam, tower);
+  }
+  return seconds;
 }

@@ -11,6 +11,7 @@
 enum { HOUR = 3600, DAY = 24 * HOUR, MIRROR_COUNT = 4 };
 
 static const heliostat_Position RECEIVER = {.east = 0, .north = 0, .up = 150};
+static const Tower TOWER = {.radius = 5, .height = 146};
 
 // The demo fails if a mirror that's on target misses the receiver's center by more, in meters.
 static const double RECEIVER_RADIUS = 4;
@@ -20,6 +21,8 @@ typedef struct {
   Controller controller;
   long seconds_on_target;
   long seconds_in_doubt;  // How long it was parked with a beam that wasn't called clear.
+  long seconds_on_tower;
+  bool is_tower_lit;  // Whether any second of the latest tick was on the tower.
   double worst_miss;
 } Mirror;
 
@@ -38,7 +41,7 @@ static Mirror install(const char *name, heliostat_Site site, double east, double
   return (Mirror){.name = name, .controller = controller};
 }
 
-static const char *status(const Controller *controller) {
+static const char *status(const Mirror *mirror) {
   static const char *const reasons[] = {
       [heliostat_Reason_bad_limits] = "bad limits",
       [heliostat_Reason_bad_position] = "bad position",
@@ -50,16 +53,22 @@ static const char *status(const Controller *controller) {
       [heliostat_Reason_out_of_reach] = "out of reach",
       [heliostat_Reason_failed_check] = "failed check",
   };
-  heliostat_Command command = controller->command;
+  if (mirror->is_tower_lit) return "TOWER LIT";
+
+  heliostat_Command command = mirror->controller.command;
   if (command.kind == heliostat_Command_park) return reasons[command.park.reason];
-  return controller->state == ON_TARGET ? "ON TARGET" : "turning";
+  return mirror->controller.state == ON_TARGET ? "ON TARGET" : "turning";
 }
 
 // Runs a mirror for one tick, and returns whether its status changed.
 static bool tick(Mirror *mirror, int64_t now) {
   Controller *controller = &mirror->controller;
-  const char *before = status(controller);
+  const char *before = status(mirror);
   controller_tick(controller, now);
+
+  int seconds_on_tower = controller_seconds_on_tower(controller, TOWER);
+  mirror->seconds_on_tower += seconds_on_tower;
+  mirror->is_tower_lit = seconds_on_tower > 0;
 
   if (controller->state == ON_TARGET) {
     // The beam has drifted farthest just before the next command, or in the last second of 2099.
@@ -72,7 +81,7 @@ static bool tick(Mirror *mirror, int64_t now) {
     mirror->seconds_in_doubt += TICK_SECONDS;
   }
 
-  return strcmp(before, status(controller)) != 0;
+  return strcmp(before, status(mirror)) != 0;
 }
 
 static void print_heading(const Mirror *mirrors) {
@@ -91,7 +100,7 @@ static void print_row(int64_t now, heliostat_SunPosition sun, const Mirror *mirr
   for (int i = 0; i < MIRROR_COUNT; i++) {
     const Controller *controller = &mirrors[i].controller;
     printf(" | %6.1f %4.1f %c%-13s", controller->motors.azimuth, controller->motors.elevation,
-           changed[i] ? '*' : ' ', status(controller));
+           changed[i] ? '*' : ' ', status(&mirrors[i]));
   }
   putchar('\n');
 }
@@ -109,15 +118,16 @@ static void run_day(Mirror *mirrors, heliostat_Site site, int64_t midnight) {
 // Returns whether every mirror's day was safe.
 static bool print_summary(const Mirror *mirrors) {
   bool is_safe = true;
-  printf("\n%-20s  %-15s  %9s  %10s  %14s\n", "Mirror", "Azimuth travel", "On target",
-         "Worst miss", "Unsafe parking");
+  printf("\n%-20s  %-15s  %9s  %10s  %14s  %8s\n", "Mirror", "Azimuth travel", "On target",
+         "Worst miss", "Unsafe parking", "On tower");
   for (int i = 0; i < MIRROR_COUNT; i++) {
     const Mirror *mirror = &mirrors[i];
     heliostat_Travel travel = mirror->controller.limits.azimuth;
-    printf("%-20s  %4.0f to %-7.0f  %7.1f h  %8.2f m  %12ld s\n", mirror->name, travel.min,
+    printf("%-20s  %4.0f to %-7.0f  %7.1f h  %8.2f m  %12ld s  %6ld s\n", mirror->name, travel.min,
            travel.max, (double)mirror->seconds_on_target / HOUR, mirror->worst_miss,
-           mirror->seconds_in_doubt);
-    is_safe &= mirror->worst_miss <= RECEIVER_RADIUS && mirror->seconds_in_doubt == 0;
+           mirror->seconds_in_doubt, mirror->seconds_on_tower);
+    is_safe &= mirror->worst_miss <= RECEIVER_RADIUS && mirror->seconds_in_doubt == 0 &&
+               mirror->seconds_on_tower == 0;
   }
   printf("\nA miss is the beam's drift in the %d s between commands, by the library's own sun.\n",
          TICK_SECONDS);

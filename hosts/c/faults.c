@@ -9,16 +9,17 @@
 
 #include "heliostat.h"
 
-// 2027-12-21 19:47:35 UTC, when all of the demo's mirrors in Nevada are on target.
-static const int64_t NOON = 1829418455;
-static const int64_t NIGHT = NOON + 8 * 3600;
+// 2027-06-21 17:00:00 UTC, when all of the demo's mirrors in Nevada are on target. No beam meets
+// the tower that day, even on its way to a miss at this hour, so only the fault can fail it.
+static const int64_t MORNING = 1813597200;
+static const int64_t NIGHT = MORNING + 12 * 3600;
 
 static heliostat_Command faulty_aim(int64_t now, const heliostat_Site *site,
                                     const heliostat_Position *mirror,
                                     const heliostat_Position *receiver,
                                     const heliostat_Limits *limits) {
   heliostat_Command command = heliostat_aim(now, site, mirror, receiver, limits);
-  if (now != NOON && now != NIGHT) return command;
+  if (now != MORNING && now != NIGHT) return command;
 
   int chosen;
   char fault[16];

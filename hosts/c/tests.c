@@ -94,6 +94,40 @@ static void test_nonsense_parks_and_doesnt_crash(void) {
   }
 }
 
+// Returns a tick's seconds on the tower, for a mirror that's stuck with its beam on a point.
+static int seconds_when_stuck_on(heliostat_Position point, double mirror_up) {
+  Controller controller = NEVADA;
+  controller.mirror.up = mirror_up;
+  controller.limits.elevation.min = -90;
+  heliostat_Command command =
+      heliostat_aim(NOON, &controller.site, &controller.mirror, &point, &controller.limits);
+  EXPECT(command.kind == heliostat_Command_track);
+
+  controller.motors = command.track;
+  controller.limits.azimuth.min = NAN;
+  controller_tick(&controller, NOON);
+  EXPECT(controller.state == PARKED);
+  return controller_seconds_on_tower(&controller, (Tower){.radius = 5, .height = 146});
+}
+
+static void test_a_parked_beam_counts_exactly_when_it_meets_the_tower(void) {
+  const struct {
+    heliostat_Position point;
+    double mirror_up;
+    int seconds;
+  } cases[] = {
+      {{4.8, 0, 70}, 3, 5},    {{5.2, 0, 70}, 3, 0},     // At each side.
+      {{-4.8, 0, 70}, 3, 5},   {{-5.2, 0, 70}, 3, 0},
+      {{0, 5, 145.8}, 3, 5},   {{0, 5, 146.2}, 3, 0},    // At the top of the near wall.
+      {{0, 5, 0.2}, 3, 5},     {{0, 5, -0.2}, 3, 0},     // At its foot.
+      {{0, -4, 146}, 300, 5},  {{0, -6, 146}, 300, 0},   // On the roof, from a hill.
+      {{0, 800, 50}, 100, 0},                            // Directly away from the tower.
+  };
+  for (size_t i = 0; i < sizeof cases / sizeof *cases; i++) {
+    EXPECT(seconds_when_stuck_on(cases[i].point, cases[i].mirror_up) == cases[i].seconds);
+  }
+}
+
 // Runs a mirror with narrow travel for one day of each month.
 static void test_a_year_at(double latitude) {
   Controller controller = NEVADA;
@@ -128,6 +162,7 @@ int main(void) {
   test_a_mirror_is_on_target_only_once_it_has_turned();
   test_a_lost_clock_turns_the_mirror_from_the_tower();
   test_nonsense_parks_and_doesnt_crash();
+  test_a_parked_beam_counts_exactly_when_it_meets_the_tower();
   test_a_year_at(38.24);
   test_a_year_at(-22.77);
   puts("The C tests passed.");
