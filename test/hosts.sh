@@ -13,12 +13,6 @@ link() {
 link tests
 dist/tests
 
-link demo
-dist/demo > dist/day.txt
-for status in "sun down" "sun too low" "turning" "ON TARGET" "out of reach"; do
-  grep -q "$status" dist/day.txt
-done
-
 fail() {
   echo "$1"
   exit 1
@@ -47,7 +41,18 @@ tower_report() {
   on_tower | awk '{ print "mirror", NR - 1, "for", $1, "s" }'
 }
 
+link demo
 link tower_model
+
+# With no arguments, the day is safe. Its misses are all drift, since each aim is exact when given.
+dist/demo > dist/day.txt
+for status in "sun down" "sun too low" "turning" "ON TARGET" "out of reach"; do
+  grep -q "$status" dist/day.txt
+done
+grep -q "Unsafe parking  On tower$" dist/day.txt
+test "$(on_tower | grep -cx 0)" = 4 || fail "The usual day lit the tower."
+misses=$(worst_misses | paste -sd ' ' -)
+test "$misses" = "0.14 0.30 0.10 0.21" || fail "The usual day's worst misses were $misses."
 
 # Runs a day into dist/day.txt. The demo has to report the same light on the tower as the model, and
 # exit with 1 exactly when there's any. No beam may miss, and every parked one has to be clear.
