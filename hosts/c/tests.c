@@ -94,7 +94,16 @@ static void test_nonsense_parks_and_doesnt_crash(void) {
   }
 }
 
-// Returns a tick's seconds on the tower, for a mirror that's stuck with its beam on a point.
+// Returns a tick's seconds on the tower, for a mirror whose bad limits leave it stuck in a pose.
+static int seconds_when_stuck(Controller controller, heliostat_Pose pose, int64_t now) {
+  controller.motors = pose;
+  controller.limits.azimuth.min = NAN;
+  controller_tick(&controller, now);
+  EXPECT(controller.state == PARKED);
+  return controller_seconds_on_tower(&controller, (Tower){.radius = 5, .height = 146});
+}
+
+// The same at noon, with its beam on a point.
 static int seconds_when_stuck_on(heliostat_Position point, double mirror_up) {
   Controller controller = NEVADA;
   controller.mirror.up = mirror_up;
@@ -102,12 +111,7 @@ static int seconds_when_stuck_on(heliostat_Position point, double mirror_up) {
   heliostat_Command command =
       heliostat_aim(NOON, &controller.site, &controller.mirror, &point, &controller.limits);
   EXPECT(command.kind == heliostat_Command_track);
-
-  controller.motors = command.track;
-  controller.limits.azimuth.min = NAN;
-  controller_tick(&controller, NOON);
-  EXPECT(controller.state == PARKED);
-  return controller_seconds_on_tower(&controller, (Tower){.radius = 5, .height = 146});
+  return seconds_when_stuck(controller, command.track, NOON);
 }
 
 static void test_a_parked_beam_counts_exactly_when_it_meets_the_tower(void) {
@@ -126,6 +130,13 @@ static void test_a_parked_beam_counts_exactly_when_it_meets_the_tower(void) {
   for (size_t i = 0; i < sizeof cases / sizeof *cases; i++) {
     EXPECT(seconds_when_stuck_on(cases[i].point, cases[i].mirror_up) == cases[i].seconds);
   }
+}
+
+// By the law of reflection alone, each of these poses would send its beam halfway up the tower.
+static void test_a_sun_thats_down_or_behind_the_mirror_lights_nothing(void) {
+  EXPECT(seconds_when_stuck(NEVADA, (heliostat_Pose){180, 19}, NOON) == 5);
+  EXPECT(seconds_when_stuck(NEVADA, (heliostat_Pose){0, -19}, NOON) == 0);
+  EXPECT(seconds_when_stuck(NEVADA, (heliostat_Pose){180, -47.5}, NOON + 12 * HOUR) == 0);
 }
 
 // Runs a mirror with narrow travel for one day of each month.
@@ -163,6 +174,7 @@ int main(void) {
   test_a_lost_clock_turns_the_mirror_from_the_tower();
   test_nonsense_parks_and_doesnt_crash();
   test_a_parked_beam_counts_exactly_when_it_meets_the_tower();
+  test_a_sun_thats_down_or_behind_the_mirror_lights_nothing();
   test_a_year_at(38.24);
   test_a_year_at(-22.77);
   puts("The C tests passed.");
