@@ -5,33 +5,6 @@
   each whole second, as the owner asked, so that's what "meets" means in rule 9. A far mirror's beam
   can cross in less. Traced every 0.01 s, 22 of the 127 days that pass in Nevada in 2027 have such a
   flash. The longest is 0.8 s, from the east mirror on 2027-03-05.
-- **Who keeps the beam off the tower while a mirror is turning?** The library isn't told where the
-  motors are, so it answers with a pose and not a path, and the demo's firmware drives straight
-  there. Over a year in Nevada, that puts the southwest mirror's beam on a tower 10 m wide on 133
-  days. The worst is 7 minutes on 2027-10-17, when the mirror is nearly flat and its azimuth motor
-  can't keep up. The demo fails that day. A motor also unwinds by a whole turn
-  when its mirror faces directly away from the receiver's bearing, even with travel to spare. To
-  prevent either, the firmware has to plan paths, or tell the library the motors' angles and speed.
-- **How large is the receiver?** The spec gives only its position. So the library aims the middle of
-  the beam at that point, and states its error as an angle. The plant has to check that the beam
-  fits the receiver from its farthest mirror.
-- **Is it all right to park while the sun is under 2° high?** The spec only asks to park when it's
-  down. But that low, the weather decides how far the air bends the light, and the library isn't
-  told the weather, so it can't promise a hit. This costs about ten minutes at each end of a day.
-- **How wide is the tower?** Parking keeps 15° from its center line, which isn't enough from closer
-  than four times its radius. With a radius of 10 m, a beam from 35 m can hit it and be called
-  clear.
-- **May a mirror park face down, or at angles between the 81 poses?** It doesn't today, so the alarm
-  can be raised though a safe pose exists. With the clock lost, a mirror 200 m south of the tower
-  that turns ±35° lies flat, and lights the tower for 11 minutes at a winter noon. Face down would
-  be dark, but the library doesn't know whether that's safe for the mirror.
-- **What should a mirror do with bad limits or a bad position?** With bad limits it gets no pose, so
-  one that was tracking stays put and its beam drifts off the receiver, sometimes onto the tower.
-  With a bad position it lies flat, which can light the tower too. Both raise the alarm. The
-  firmware could keep a safe pose of its own for these.
-- **Does it matter that a mirror facing exactly straight up may be parked?** Any azimuth would do
-  then, but only one and its tipped twin are tried, which is an exception to rule 7. It lasts for a
-  single call, and took a receiver that was placed for the purpose.
 
 ## Rules that must always hold
 1. When a mirror is said to be on target, its light lands on the receiver, in either hemisphere and
@@ -41,7 +14,8 @@
 4. A motor is never sent past its travel limits, whether to track or to park.
 5. A parked mirror doesn't shine on the tower. If the library can't make sure of that, it says so.
 6. Nonsense from the firmware gets an instruction to park and the reason, and never a crash.
-7. A mirror that can safely reach its target isn't parked.
+7. A mirror that can safely reach its target isn't parked, except that one which would have to face
+   exactly straight up may park for that call.
 8. With a time before 2020, no mirror is told to track, and no beam is called clear unless it's
    clear for any sun.
 9. The demo never exits with 0 on a day when a beam meets its tower.

@@ -85,6 +85,14 @@ none is clear, `is_beam_clear` is false and someone should look at the mirror. *
 it's parked,** since the pose can change as the sun moves. With `bad_limits` there's no pose,
 because no angle is known to be safe.
 
+- The sun counts until it's 1° behind a parked mirror, since its edge can still light the front.
+- The 81 poses run from face up to upright, or as near as the limits allow. A mirror isn't sent
+  between them or face down, so `is_beam_clear` can be false though a safe pose exists.
+- With `bad_limits` the mirror stays where it was, and with `bad_position` it lies as flat as it
+  can. Either may light the tower, and `is_beam_clear` is false for both.
+- A mirror that would have to face exactly straight up may be parked for that call, as
+  `out_of_reach`, though any azimuth would do.
+
 ## Accuracy
 
 The sun comes from Meeus's short series, with nutation, aberration, parallax, and refraction for air
@@ -100,7 +108,8 @@ bottom of their rows on every day of the century. Nothing has been measured agai
 | The same | Over 10° | 0.042° | 0.73 m |
 | The same | Over 2° | 0.12° | 2.1 m |
 
-That's the middle of the beam, and the receiver has to be large enough for the rest:
+That's the middle of the beam. The library isn't told the receiver's size, so the plant has to check
+that it's large enough for the rest:
 - The sun's width spreads the beam to over 9 m at 1 km.
 - Air is thinner than the table's above about 2,500 m. At 620 hPa and 20 °C, the error with a low
   sun reached 0.13°.
@@ -109,10 +118,13 @@ That's the middle of the beam, and the receiver has to be large enough for the r
 - An error in a motor or its mount moves the beam by up to twice as much. Calibrate every mount to
   the site's north and vertical, since the local vertical tilts by 0.009° for each kilometer.
 
-The library doesn't know about wind, shadows or the tower's width, so a mirror that's closer than
-four times the tower's radius can light it with a beam that's called clear. Nor can it tell that a
-clock is wrong, if its time is in range. **It gives poses and not paths,** so a beam may stay on the
-tower for minutes while its mirror is turning. The demo counts that, and doesn't prevent it.
+The library doesn't know about wind, shadows or the tower's width. The plant has to check that no
+mirror is within four times the tower's radius, since one that is can light it with a beam that's
+called clear. Nor can the library tell that a clock is wrong, if its time is in range.
+
+**It gives poses and not paths,** and the way to each pose is the caller's concern. A motor that
+drives straight there can hold a beam on the tower for minutes. The demo counts that, and doesn't
+prevent it.
 
 ## What's proved, and what isn't
 
