@@ -1,10 +1,10 @@
 # Notes
 
 ## Open questions
-- **Should a beam that crosses the tower between two seconds fail the demo's day?** The demo judges
-  each whole second, as the owner asked, so that's what "meets" means in rule 9. A far mirror's beam
-  can cross in less. Traced every 0.01 s, 22 of the 127 days that pass in Nevada in 2027 have such a
-  flash. The longest is 0.8 s, from the east mirror on 2027-03-05.
+- **Does a beam stop at the receiver?** Steering isn't told the receiver's size, so it traces the
+  beam on past it, as the demo does. From a mirror that looks steeply down on the receiver, that
+  beam goes on to the tower's roof. The line to the receiver is free, so the reason isn't
+  `tower_in_the_way`, but being on target is never clear, and the mirror is held.
 
 ## Rules that must always hold
 1. When a mirror is said to be on target, its light lands on the receiver, in either hemisphere and
@@ -18,11 +18,16 @@
    exactly straight up may park for that call.
 8. With a time before 2020, no mirror is told to track, and no beam is called clear unless it's
    clear for any sun.
-9. The demo never exits with 0 on a day when a beam meets its tower.
+9. The demo never exits with 0 on a day when a beam meets its tower. With `--straight`, only whole
+   seconds count.
+10. When a step is called clear, its beam is off the tower at every instant of that tick.
+11. No step is past a motor's travel, or beyond its speed.
+12. Steering says on target only at the angles that aiming gives.
+13. Reaching the goal never justifies crossing the tower.
 
 ## Other rules
-- If several reasons to park apply, the first in `Reason`'s order is given, so bad input is reported
-  even at night.
+- If several reasons to park apply, the first in `Reason`'s order is given, except that `bad_tower`
+  and `bad_motors` rank just after `bad_time`. So bad input is reported even at night.
 - Both ends of a motor's travel are allowed, and they may be equal.
 - Positions that are less than 1 mm apart count as the same.
 - With more than a turn of azimuth travel, the angle that's given is the one nearest the receiver's
@@ -40,7 +45,14 @@
 - A parked beam counts until the sun is 3° below the horizon, or 1° behind the mirror, since the
   sun's edge can light a mirror that its middle doesn't.
 - With `bad_position` the tower can't be located, so the usual pose is given and never called clear.
+- A tower's top may be level with its foot or with the receiver. A line or a beam that only touches
+  the tower meets it, so a top that's level with the receiver is always in the way.
+- A step that ends at the goal is on target or parked, even if it isn't clear.
+- A mirror whose beam is on the tower has no clear way to its goal, so it's held while it gets off.
+- A tick that runs past the end of 2099 is judged by the same sun, carried on.
 - `TOWER LIT` only replaces the demo's status. The tick still counts toward the mirror's hours on
-  target, its worst miss and its unsafe parking.
+  target, its worst miss and its time not clear.
+- The demo shows `held` in place of any reason to park.
+- With `--straight` no step is judged, so the demo's summary keeps its "Unsafe parking" column.
 - A row of the demo's table has the time at which its tick begins, and the motors' angles at its
   end.
