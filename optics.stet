@@ -10,7 +10,7 @@ pub type Direction = Vec3<F64>
 pub data Position { east: F64, north: F64, up: F64 }
 
 // No plant is this wide. A larger number is probably on a map's grid, whose north isn't true north.
-const max_coordinate = 100_000.0
+pub const max_coordinate = 100_000.0
 
 // Two points that are closer than this, in meters, are taken to be the same.
 const min_distance = 0.001

@@ -3,6 +3,7 @@
 // if the two were merged, one slip would change both the answer and the claim that judges it.
 
 import vectors { Vec3, vec3 }
+import ./cylinder { Tower }
 import ./heliostat { Reason }
 import ./mount { Limits, Pose }
 import ./optics { Direction, Position }
@@ -255,4 +256,20 @@ pub spec fn is_aim_faulty(sun: SunPosition, receiver: Direction) -> Bool {
   any pose: Pose {
     faces_like(pose, aiming_pose(sun, receiver)) and not lights(pose, sun, receiver)
   }
+}
+
+// The meters along the ground from the mirror to the tower's axis.
+spec fn range(mirror: Position, receiver: Position) -> F64 { gap(mirror, receiver).xy().length() }
+
+pub spec fn is_good_tower(tower: Tower, mirror: Position, receiver: Position) -> Bool {
+  tower.radius > 0.0
+    and range(mirror, receiver) > 4.0 * tower.radius
+    and tower.foot.abs() <= 100e3
+    and tower.foot <= tower.top <= receiver.up
+}
+
+// The line to the receiver is no higher than the tower's top, either at its wall or at its axis.
+pub spec fn hides_receiver(tower: Tower, mirror: Position, receiver: Position) -> Bool {
+  at_wall = receiver.up - gap(mirror, receiver).z * (tower.radius / range(mirror, receiver))
+  at_wall <= tower.top or receiver.up <= tower.top
 }

@@ -1,0 +1,69 @@
+// A slow, plain model of light on the tower, which shares no geometry with the library.
+
+import random { Rng }
+import vectors { Vec3, vec3 }
+import ./cylinder { Tower }
+import ./optics { Position }
+
+pub data Plant { mirror: Position, receiver: Position, tower: Tower }
+
+pub fn uniform(edit rng: Rng, low: F64, high: F64) -> F64 { low + rng.float() * (high - low) }
+
+// Returns a number whose logarithm is uniform.
+pub fn any_scale(edit rng: Rng, low: F64, high: F64) -> F64 {
+  uniform(edit rng, low.ln(), high.ln()).exp().clamp(low, high)
+}
+
+// The tower may be a needle, a disk or as wide as is allowed, and above or below the mirror.
+pub fn any_plant(edit rng: Rng) -> Plant {
+  (range, around) = (any_scale(edit rng, 10.0, 2000.0), uniform(edit rng, 0.0, 6.3))
+  top = uniform(edit rng, -1.0, 2.0) * any_scale(edit rng, 0.01, 10.0) * range
+  Plant {
+    mirror: Position { east: 30.0 + range * around.sin(), north: range * around.cos(), up: 3.0 },
+    receiver: Position { east: 30.0, north: 0.0, up: top + any_scale(edit rng, 0.01, 2.0) * range },
+    tower: Tower {
+      radius: range * min(any_scale(edit rng, 0.0005, 1.0), 0.2499),
+      foot: top - any_scale(edit rng, 0.001, 30.0) * range,
+      top,
+    },
+  }
+}
+
+// Returns the line from the mirror to a point on the tower's wall.
+pub fn Plant.to_wall(self, around: F64, height: F64) -> Vec3<F64> {
+  vec3(
+    @receiver.east + @tower.radius * around.sin() - @mirror.east,
+    @receiver.north + @tower.radius * around.cos() - @mirror.north,
+    height - @mirror.up,
+  )
+}
+
+// Follows the beam while it's between the heights of the foot and the top, to where it's nearest
+// the axis.
+pub fn Plant.is_lit_by(self, beam: Vec3<F64>) -> Bool {
+  (a, b) = ((@tower.foot - @mirror.up) / beam.z, (@tower.top - @mirror.up) / beam.z)
+  if max(a, b) < 0.0 { return false }
+
+  (east, north) = (@receiver.east - @mirror.east, @receiver.north - @mirror.north)
+  nearest = (east * beam.x + north * beam.y) / (beam.x * beam.x + beam.y * beam.y)
+  length = min(max(nearest, max(min(a, b), 0.0)), max(a, b))
+  (beam.x * length - east).hypot(beam.y * length - north) <= @tower.radius
+}
+
+// Returns the degrees between a beam and the tower. It tries 720 upright lines on the wall, so it
+// may be a little over.
+pub fn Plant.degrees_from(self, beam: Vec3<F64>) -> F64 {
+  if @is_lit_by(beam) { return 0.0 }
+
+  var least = 180.0
+  for line in 0..720 {
+    around = (F64(line) / 2.0).to_radians()
+    (foot, top) = (@to_wall(around, @tower.foot), @to_wall(around, @tower.top))
+    nearest = beam.z * top.xy().length_squared() / beam.xy().dot(top.xy())
+    for point in [foot, top, Vec3.of(top.xy(), nearest.clamp(foot.z, top.z))] {
+      least = min(least, beam.cross(point).length().atan2(beam.dot(point)).to_degrees())
+    }
+  }
+
+  least
+}
