@@ -76,3 +76,44 @@ fn turn_to(wanted: Pose, limits: Limits, bearing: F64) -> Pose? {
 
   Pose { ..wanted, azimuth: try best }
 }
+
+// The motors' present angles, which have to be within their travel, and each one's speed, which has
+// to be from 0.01 to 10 degrees a second.
+pub data Motors { angles: Pose, azimuth_speed: F64, elevation_speed: F64 }
+
+pub fn Motors.is_valid(self, limits: Limits) -> Bool {
+  limits.azimuth.has(@angles.azimuth)
+    and limits.elevation.has(@angles.elevation)
+    and 0.01 <= @azimuth_speed <= 10.0
+    and 0.01 <= @elevation_speed <= 10.0
+}
+
+// Returns where the motors are after running toward `end` for some seconds. Both start at once, run
+// at full speed, and stop on arriving.
+pub fn Motors.run(self, end: Pose, seconds: F64) -> Pose {
+  Pose {
+    azimuth: run_motor(@angles.azimuth, end.azimuth, @azimuth_speed * seconds),
+    elevation: run_motor(@angles.elevation, end.elevation, @elevation_speed * seconds),
+  }
+}
+
+fn run_motor(from: F64, to: F64, most: F64) -> F64 {
+  claim if from.abs() <= 720.0 and to.abs() <= 720.0 and 0.01 <= most <= 600.0 {
+    (result - from).abs() <= most and (from <= result <= to or to <= result <= from)
+  }
+
+  if (to - from).abs() <= most { return to }
+
+  // The sum may round to an angle that's just out of reach.
+  full = if to > from { min(from + most, to) } else { max(from - most, to) }
+  if (full - from).abs() <= most { return full }
+  if to > from { full - 1e-12 } else { full + 1e-12 }
+}
+
+// Returns the seconds until both motors have arrived.
+pub fn Motors.time_to(self, end: Pose) -> F64 {
+  max(
+    (end.azimuth - @angles.azimuth).abs() / @azimuth_speed,
+    (end.elevation - @angles.elevation).abs() / @elevation_speed,
+  )
+}

@@ -48,3 +48,30 @@ test "limits that are backward, too wide or not numbers aren't valid" {
   (min, max) = each((-91.0, 0.0), (0.0, 181.0), (50.0, 40.0), (F64.nan(), 0.0), (0.0, F64.nan()))
   expect not Limits { ..turning(0.0, 1.0), elevation: Travel { min, max } }.is_valid()
 }
+
+const motors = Motors { angles: pose(180.0, 90.0), azimuth_speed: 0.25, elevation_speed: 2.0 }
+
+test "each motor runs at its own speed, and stops on arriving" {
+  expect motors.run(pose(190.0, 20.0), 5.0) == pose(181.25, 80.0)
+  expect motors.run(pose(170.0, 20.0), 36.0) == pose(171.0, 20.0)
+  expect motors.run(pose(170.0, 20.0), 40.0) == pose(170.0, 20.0)
+  expect motors.time_to(pose(170.0, 20.0)) == 40.0 and motors.time_to(pose(179.0, 20.0)) == 35.0
+}
+
+test "rounding never takes a motor beyond its speed" {
+  (from, to) = (F64(each(-700..700)) * 1.01, each(-720.0, 720.0))
+  moved = (run_motor(from, to, 0.03) - from).abs()
+  expect 0.03 - 1e-11 < moved <= 0.03
+}
+
+test "motors are valid within their travel, at 0.01 to 10 degrees a second" {
+  (limits, good) = (turning(0.0, 180.0), each(0.01, 10.0))
+  expect Motors { ..motors, azimuth_speed: good, elevation_speed: good }.is_valid(limits)
+
+  bad = each(0.0099, 10.01, -1.0, F64.nan())
+  expect not Motors { ..motors, azimuth_speed: bad }.is_valid(limits)
+  expect not Motors { ..motors, elevation_speed: bad }.is_valid(limits)
+
+  angles = each(pose(180.1, 45.0), pose(90.0, -0.1), pose(F64.nan(), 45.0), pose(90.0, F64.nan()))
+  expect not Motors { ..motors, angles }.is_valid(limits)
+}
