@@ -26,7 +26,16 @@ export fn sun_position(unix_seconds: Int, site: Site) -> SunPosition? {
 
   if not is_supported_time(unix_seconds) or not site.is_valid() { return none }
 
-  direction = airless_direction(F64(unix_seconds - noon_of_2000) / seconds_per_day, site)
+  position_at(F64(unix_seconds), site)
+}
+
+// The sun never appears to move faster than this, in degrees a second, unless it's far below the
+// horizon. The Earth turns at 0.00418.
+pub const max_speed = 0.0043
+
+// The same sun at any instant, including those between whole seconds and just after `last_time`.
+pub fn position_at(unix_seconds: F64, site: Site) -> SunPosition {
+  direction = airless_direction((unix_seconds - F64(noon_of_2000)) / seconds_per_day, site)
   level = direction.xy().length()
   elevation = direction.z.atan2(level).to_degrees() - parallax * level
   SunPosition {

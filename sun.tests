@@ -1,5 +1,6 @@
 import random
 import time
+import ./optics
 import ./reference { Air }
 
 const greenwich = Site { latitude: 51.4769, longitude: 0.0 }
@@ -142,5 +143,19 @@ test "on every day of the century, the README's bounds hold at the lowest sun of
       actual = reference.sun(when, site.latitude, site.longitude, air)
       expect reference.separation((sun.azimuth, sun.elevation), actual) < bound
     }
+  }
+}
+
+test "the sun is never faster than `max_speed`, over a moment or an hour" {
+  var rng = random.new(12)
+  for _ in 0..50_000 {
+    site = Site { latitude: rng.float() * 180.0 - 90.0, longitude: rng.float() * 360.0 - 180.0 }
+    start = F64(first_time) + rng.float() * F64(last_time - first_time)
+    span = [0.01, 1.0, 60.0, 3600.0][rng.below(4)]
+    (a, b) = (position_at(start, site), position_at(start + span, site))
+    if max(a.elevation, b.elevation) < -30.0 { continue }
+
+    chord = optics.toward(a.azimuth, a.elevation) - optics.toward(b.azimuth, b.elevation)
+    expect chord.length().to_degrees() < max_speed * span
   }
 }

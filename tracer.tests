@@ -3,7 +3,9 @@
 import random { Rng }
 import vectors { Vec3, vec3 }
 import ./cylinder { Tower }
+import ./mount { Motors, Pose }
 import ./optics { Position }
+import ./sun { Site, sun_position }
 
 pub data Plant { mirror: Position, receiver: Position, tower: Tower }
 
@@ -66,4 +68,45 @@ pub fn Plant.degrees_from(self, beam: Vec3<F64>) -> F64 {
   }
 
   least
+}
+
+fn ray(azimuth: F64, elevation: F64) -> Vec3<F64> {
+  (around, zenith) = (azimuth.to_radians(), (90.0 - elevation).to_radians())
+  vec3(zenith.sin() * around.sin(), zenith.sin() * around.cos(), zenith.cos())
+}
+
+fn to_sun(time: Int, site: Site) -> Vec3<F64> {
+  found = sun_position(time, site) else panic("the time and the site are in range")
+  ray(found.azimuth, found.elevation)
+}
+
+// Returns the beam at each of `per_second` instants a second, from the start of a tick to its end,
+// leaving out those that have none. The sun goes straight from each second's place to the next's.
+pub fn beams(
+  time: Int,
+  site: Site,
+  motors: Motors,
+  step: Pose,
+  tick: Int,
+  per_second: Int,
+) -> List<Vec3<F64>> {
+  var found = List<Vec3<F64>>()
+  for second in 0..tick {
+    (before, after) = (to_sun(time + second, site), to_sun(time + second + 1, site))
+    for part in 0..=per_second {
+      share = F64(part) / F64(per_second)
+      (from, elapsed) = (motors.angles, F64(second) + share)
+      (turn, tilt) = (motors.azimuth_speed * elapsed, motors.elevation_speed * elapsed)
+      normal = ray(
+        step.azimuth.clamp(from.azimuth - turn, from.azimuth + turn),
+        step.elevation.clamp(from.elevation - tilt, from.elevation + tilt),
+      )
+
+      source = before.mix(after, share)
+      facing = source.dot(normal)
+      if source.z > 0.0 and facing > 0.0 { found.push(normal * (2.0 * facing) - source) }
+    }
+  }
+
+  found
 }

@@ -1,0 +1,126 @@
+import random { Rng }
+import ./cylinder { Tower }
+import ./optics { Position }
+import ./tracer { Plant, any_plant, any_scale, uniform }
+
+const nevada = Site { latitude: 38.24, longitude: -117.36 }
+const noon = 1_829_418_455
+
+const usual = Plant {
+  mirror: Position { east: 0.0, north: 400.0, up: 3.0 },
+  receiver: Position { east: 0.0, north: 0.0, up: 150.0 },
+  tower: Tower { radius: 5.0, foot: 0.0, top: 146.0 },
+}
+
+fn scene(time: Int, site: Site, plant: Plant, tick: Int) -> Scene {
+  outline = Outline(plant.tower, plant.mirror, plant.receiver)
+  Scene { now: F64(time), tick: F64(tick), site, outline }
+}
+
+fn pose(azimuth: F64, elevation: F64) -> Pose { Pose { azimuth, elevation } }
+
+fn at(angles: Pose, speed: F64) -> Motors {
+  Motors { angles, azimuth_speed: speed, elevation_speed: speed }
+}
+
+fn can_rest(scene: Scene, angles: Pose) -> Bool { scene.is_clear(at(angles, 0.25), angles) }
+
+test "a beam that flicks across a needle isn't clear, though both of its ends are" {
+  needle = scene(noon, nevada, Plant { ..usual, tower: Tower { ..usual.tower, radius: 1e-6 } }, 5)
+  expect can_rest(needle, pose(160.0, 20.0)) and can_rest(needle, pose(200.0, 20.0))
+  expect not needle.is_clear(at(pose(160.0, 20.0), 10.0), pose(200.0, 20.0))
+  expect needle.is_clear(at(pose(160.0, 24.3), 10.0), pose(200.0, 24.3))
+}
+
+test "the sun can carry a resting mirror's beam onto the tower" {
+  expect can_rest(scene(noon, nevada, usual, 5), pose(180.5, 20.0))
+  expect not can_rest(scene(noon, nevada, usual, 60), pose(180.5, 20.0))
+}
+
+test "there's no beam while the sun is behind the mirror" {
+  expect not can_rest(scene(noon, nevada, usual, 5), pose(180.0, 19.0))
+  expect can_rest(scene(noon, nevada, usual, 5), pose(0.0, -19.0))
+}
+
+test "there's a beam from the second that the sun rises" {
+  var sunrise = noon - 6 * 3600
+  while sun.position_at(F64(sunrise), nevada).elevation <= 0.0 { sunrise += 1 }
+
+  halfway =
+    optics.toward(sun.position_at(F64(sunrise), nevada).azimuth, 0.0) + optics.toward(180.0, 10.0)
+  motors = at(pose(optics.azimuth_of(halfway), optics.elevation_of(halfway)), each(0.01, 10.0))
+  step = Pose { ..motors.angles, elevation: motors.angles.elevation + 0.5 }
+  expect scene(sunrise - 61, nevada, usual, 60).is_clear(motors, step)
+  expect not scene(sunrise - 60, nevada, usual, 60).is_clear(motors, step)
+}
+
+// With the sun overhead and the mirror nearly edge-on, the beam goes almost straight down. So it
+// hardly moves, while the motor's speed says that it might.
+test "a beam that stays just over 0.1° away for a whole minute at full speed is clear" {
+  site = Site { latitude: -23.436, longitude: nevada.longitude }
+  plant = Plant {
+    ..usual,
+    mirror: Position { ..usual.mirror, north: 710.0 },
+    tower: Tower { ..usual.tower, foot: -100_000.0 },
+  }
+
+  (motors, step) = (at(pose(-300.0, 0.13), 10.0), pose(300.0, 0.13))
+  beams = tracer.beams(noon - 30, site, motors, step, 60, 2)
+  expect 0.1 < (beams.map(beam => plant.degrees_from(beam)).min() else 0.0) < 0.15
+  expect scene(noon - 30, site, plant, 60).is_clear(motors, step)
+}
+
+data Trial { time: Int, site: Site, plant: Plant, motors: Motors, step: Pose, tick: Int }
+
+// Returns a step that passes near the tower's wall at some time in its tick.
+fn any_trial(edit rng: Rng, tick: Int) -> Trial {
+  (time, plant) = (noon + rng.below(400 * 86_400), any_plant(edit rng))
+  site = Site { latitude: uniform(edit rng, -90.0, 90.0), longitude: 0.0 }
+  source = sun.position_at(F64(time), site)
+  height = [plant.tower.foot, plant.tower.top][rng.below(2)]
+  halfway = optics.toward(source.azimuth, source.elevation)
+    + plant.to_wall(uniform(edit rng, 0.0, 6.3), height).normalize_or_zero()
+
+  (turn, tilt) = (any_scale(edit rng, 0.01, 10.0), any_scale(edit rng, 0.01, 10.0))
+  (azimuth, end_azimuth) = any_run(edit rng, optics.azimuth_of(halfway), turn * F64(tick))
+  (elevation, end_elevation) = any_run(edit rng, optics.elevation_of(halfway), tilt * F64(tick))
+  motors = Motors { angles: pose(azimuth, elevation), azimuth_speed: turn, elevation_speed: tilt }
+  Trial { time, site, plant, motors, step: pose(end_azimuth, end_elevation), tick }
+}
+
+fn any_run(edit rng: Rng, near: F64, most: F64) -> (F64, F64) {
+  length = most * [0.0, -1.0, 1.0, uniform(edit rng, -1.0, 1.0)][rng.below(4)]
+  start = near + uniform(edit rng, -0.3, 0.3) - length * rng.float()
+  (start, start + length)
+}
+
+fn Trial.is_clear(self) -> Bool { scene(@time, @site, @plant, @tick).is_clear(@motors, @step) }
+
+test "a step that's called clear never lights the tower" {
+  var rng = random.new(4), lit = 0
+  for _ in 0..3000 {
+    trial = any_trial(edit rng, [1, 2, 5, 60][rng.below(4)])
+    beams = tracer.beams(trial.time, trial.site, trial.motors, trial.step, trial.tick, 50)
+    if beams.any(beam => trial.plant.is_lit_by(beam)) {
+      expect not trial.is_clear()
+      lit += 1
+    }
+  }
+
+  expect 500 < lit < 1500
+}
+
+test "a step that isn't called clear comes within 0.1° of the tower" {
+  var rng = random.new(5), close_calls = 0
+  for _ in 0..6000 {
+    trial = any_trial(edit rng, 1)
+    if trial.is_clear() { continue }
+
+    beams = tracer.beams(trial.time, trial.site, trial.motors, trial.step, 1, 300)
+    if beams.any(beam => trial.plant.is_lit_by(beam)) { continue }
+    expect beams.any(beam => trial.plant.degrees_from(beam) < 0.1)
+    close_calls += 1
+  }
+
+  expect close_calls > 10
+}
