@@ -1,10 +1,15 @@
 // Aims the mirrors of a solar tower plant. The firmware owns the clock and the motors.
 
-import ./mount { Limits, Pose }
+part steering
+
+import ./cylinder { Outline, Tower }
+import ./mount { Limits, Motors, Pose }
 import ./optics { Direction, Position }
 import ./parking { Light }
+import ./route { Planner }
 import ./rules { is_reachable }
 import ./sun { Site, SunPosition, sun_position }
+import ./sweep { Scene }
 
 // A panic would stop the firmware with its mirror wherever it was. For the same reason, no export
 // has a `require` or a ranged parameter, and bad input is answered by parking.
@@ -22,7 +27,8 @@ pub data Parking {
   is_beam_clear: Bool,
 }
 
-// Why to park. If several of these apply, the first is given.
+// Why to park. If several of these apply, the first is given, except that bad_tower and bad_motors
+// rank just after bad_time. Only `steer` gives the last three.
 pub type Reason =
   | bad_limits     // They're backward, out of range or not numbers.
   | bad_position   // One is out of range or not a number, or the two are the same.
@@ -34,6 +40,9 @@ pub type Reason =
   | out_of_reach   // The aim is beyond the motors' travel.
   // The angles didn't lead back to the receiver, which would be a fault in the library.
   | failed_check
+  | bad_tower         // It's out of range or not a number, or the mirror is within four radii.
+  | bad_motors        // Their angles, their speeds or the tick are out of range or not numbers.
+  | tower_in_the_way  // The line from the mirror to the receiver's center meets the tower.
 
 // The start of 2020, which is the earliest time that `aim` believes. A clock that was never set
 // usually says 1970, and one whose battery has failed often starts again from 2000.
@@ -145,8 +154,7 @@ export fn aim(
     else return park(if site.is_valid() { :bad_time } else { :bad_site }, :unknown, target, limits)
 
   pose = tracking_pose(sun, target, limits) catch reason {
-    light: Light = if sun.elevation < dark_elevation { :dark } else { :from(direction_of(sun)) }
-    return park(reason, light, target, limits)
+    return park(reason, light_of(sun), target, limits)
   }
 
   :track(pose)
@@ -195,6 +203,10 @@ proof fn is_a_number(sun: Direction, normal: Direction, target: Direction) {
 }
 
 fn direction_of(sun: SunPosition) -> Direction { optics.toward(sun.azimuth, sun.elevation) }
+
+fn light_of(sun: SunPosition) -> Light {
+  if sun.elevation < dark_elevation { :dark } else { :from(direction_of(sun)) }
+}
 
 fn park(reason: Reason, light: Light, target: Direction, limits: Limits) -> Command {
   proved require rules.are_good_limits(limits)

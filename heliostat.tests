@@ -164,7 +164,7 @@ test "if several reasons to park apply, the first is given" {
   expect tracking_pose(sun, -direction_of(sun), stuck) fails found and found == first
 }
 
-// C sees these as numbers, and the claims take this to be their order.
+// C sees these as numbers, so new ones go at the end.
 test "the reasons keep their order" {
   expect Reason.all == [
     :bad_limits,
@@ -176,6 +176,9 @@ test "the reasons keep their order" {
     :grazing_light,
     :out_of_reach,
     :failed_check,
+    :bad_tower,
+    :bad_motors,
+    :tower_in_the_way,
   ]
 }
 

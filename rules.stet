@@ -5,7 +5,7 @@
 import vectors { Vec3, vec3 }
 import ./cylinder { Tower }
 import ./heliostat { Reason }
-import ./mount { Limits, Pose }
+import ./mount { Limits, Motors, Pose }
 import ./optics { Direction, Position }
 import ./parking { Light }
 import ./sun { Site, SunPosition }
@@ -272,4 +272,30 @@ pub spec fn is_good_tower(tower: Tower, mirror: Position, receiver: Position) ->
 pub spec fn hides_receiver(tower: Tower, mirror: Position, receiver: Position) -> Bool {
   at_wall = receiver.up - gap(mirror, receiver).z * (tower.radius / range(mirror, receiver))
   at_wall <= tower.top or receiver.up <= tower.top
+}
+
+pub spec fn are_good_motors(motors: Motors, tick_seconds: Int, limits: Limits) -> Bool {
+  is_reachable(motors.angles, limits)
+    and 0.01 <= motors.azimuth_speed <= 10.0
+    and 0.01 <= motors.elevation_speed <= 10.0
+    and 1 <= tick_seconds <= 60
+}
+
+pub spec fn is_within_speed(step: Pose, motors: Motors, seconds: F64) -> Bool {
+  (step.azimuth - motors.angles.azimuth).abs() <= motors.azimuth_speed * seconds
+    and (step.elevation - motors.angles.elevation).abs() <= motors.elevation_speed * seconds
+}
+
+// Returns the first reason to park that steering's own input gives, if any.
+pub spec fn steering_fault(
+  mirror: Position,
+  receiver: Position,
+  limits: Limits,
+  motors: Motors,
+  tick_seconds: Int,
+  tower: Tower,
+) -> Reason? {
+  if not is_good_tower(tower, mirror, receiver) { return :bad_tower }
+  if not are_good_motors(motors, tick_seconds, limits) { return :bad_motors }
+  none
 }

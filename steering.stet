@@ -1,0 +1,173 @@
+// Takes a mirror toward the pose that `aim` gives, a tick at a time, and keeps its beam off the
+// tower on the way.
+
+part of heliostat
+
+// Where the mirror is once its step ends. `parked` comes first, so that an answer which C has only
+// zeroed says to park, and has no step.
+pub type State =
+  | parked     // It's at its parking pose. Or else the input is bad, and there's no step.
+  | held       // No clear way to the goal was found. It may still move, to keep its beam clear.
+  | turning    // It's on its way to the goal.
+  | on_target  // It's at the angles that `aim` gives.
+
+pub data Steering {
+  state: State,
+  // Where to send the motors for this tick. It's absent only if some input is bad.
+  step: Pose?,
+  // The pose on target, or the parking pose. It's absent only for bad_limits.
+  goal: Pose?,
+  // Why to park. It's absent if the goal is to be on target.
+  reason: Reason?,
+  // True if the middle of the beam misses the tower at every instant of the tick.
+  is_clear: Bool,
+}
+
+// Returns the motors' step for the tick that begins at this time, and lasts 1 to 60 seconds. Both
+// motors have to start at once, run at full speed and stop on arriving. Any input is safe to pass.
+export fn steer(
+  unix_seconds: Int,
+  site: Site,
+  mirror: Position,
+  receiver: Position,
+  limits: Limits,
+  motors: Motors,
+  tick_seconds: Int,
+  tower: Tower,
+) -> Steering {
+  spec aimed = aim(unix_seconds, site, mirror, receiver, limits)
+  spec old_fault = rules.input_fault(unix_seconds, site, mirror, receiver, limits)
+  spec fault =
+    old_fault else rules.steering_fault(mirror, receiver, limits, motors, tick_seconds, tower)
+
+  // **Travel and speed.** No step is past a motor's travel, or beyond its speed.
+  claim if result.step is some(step) {
+    is_reachable(step, limits) and rules.is_within_speed(step, motors, F64(tick_seconds))
+  }
+
+  // **On target.** It's only said at the angles that aiming gives.
+  claim if result.state == :on_target {
+    result.step is some(step) and aimed is :track(pose) and step == pose and result.reason is none
+  }
+
+  // **Arrival.** A mirror is on target or parked just when its step ends at the goal.
+  claim if result.step is some(step) {
+    if result.goal is some(goal) and step == goal {
+      result.state == if result.reason is none { State.on_target } else { State.parked }
+    } else {
+      result.state is :turning | :held
+    }
+  }
+
+  // **Bad input.** There's a step just when the input is good. Otherwise nothing is called clear.
+  claim (result.step is none) == (fault is not none)
+  claim if fault is not none { result.state == :parked and not result.is_clear }
+
+  // **First reason.** Bad input ranks first, then aiming's reasons, and then the tower in the way.
+  claim result.reason
+    == if fault is not none {
+      fault
+    } else if aimed is :park(park) {
+      some(park.reason)
+    } else if rules.hides_receiver(tower, mirror, receiver) {
+      some(Reason.tower_in_the_way)
+    } else {
+      none
+    }
+
+  // **Goal.** It's aiming's pose, or for a new reason, the best parking pose by aiming's rules.
+  claim if result.reason is some(:bad_tower | :bad_motors | :tower_in_the_way) {
+    light = rules.light_of(sun_position(unix_seconds, site))
+    line = rules.line(mirror, receiver)
+    result.goal is some(goal)
+      and is_reachable(goal, limits)
+      and (parking.is_best(goal, true, limits, light, line)
+        or parking.is_best(goal, false, limits, light, line))
+  } else {
+    match aimed {
+      :track(pose) => result.goal is some(goal) and identical(goal, pose)
+      :park(park) => identical(result.goal, park.pose)
+    }
+  }
+
+  // **Clear.** The verdict is the sweep's, for the very step that's given.
+  claim if result.step is some(step) {
+    result.is_clear
+      == scene_of(unix_seconds, site, mirror, receiver, tick_seconds, tower).is_clear(motors, step)
+  }
+
+  claim terminates
+
+  command = command_for(unix_seconds, site, mirror, receiver, limits, motors, tick_seconds, tower)
+  reason: Reason? = if command is :park(parked) { parked.reason } else { none }
+  goal: Pose? = match command {
+    :track(pose) => pose
+    :park(parked) => parked.pose
+  }
+
+  refusal = Steering { state: :parked, step: none, goal, reason, is_clear: false }
+  if reason is some(why) and why.is_bad_input() { return refusal }
+  end = goal else return refusal
+
+  scene = scene_of(unix_seconds, site, mirror, receiver, tick_seconds, tower)
+  (step, has_way) = Planner { scene, limits, motors, goal: end }.next_step()
+  state: State = if step == end {
+    if reason is none { :on_target } else { :parked }
+  } else if has_way {
+    :turning
+  } else {
+    :held
+  }
+
+  Steering { state, step, goal, reason, is_clear: scene.is_clear(motors, step) }
+}
+
+// Returns aiming's command, unless one of steering's own reasons to park ranks before it.
+fn command_for(
+  unix_seconds: Int,
+  site: Site,
+  mirror: Position,
+  receiver: Position,
+  limits: Limits,
+  motors: Motors,
+  tick_seconds: Int,
+  tower: Tower,
+) -> Command {
+  aimed = aim(unix_seconds, site, mirror, receiver, limits)
+  if aimed is :park(parked) and parked.reason.is_bad_input() { return aimed }
+
+  reason: Reason = if not tower.is_valid(mirror, receiver) {
+    :bad_tower
+  } else if not (motors.is_valid(limits) and 1 <= tick_seconds <= 60) {
+    :bad_motors
+  } else if aimed is :track(_) and tower.is_in_the_way(mirror, receiver) {
+    :tower_in_the_way
+  } else {
+    return aimed
+  }
+
+  // Aiming has found the input good, so both of these are there.
+  target = optics.between(mirror, receiver) else return aimed
+  sun = sun_position(unix_seconds, site) else return aimed
+  park(reason, light_of(sun), target, limits)
+}
+
+fn Reason.is_bad_input(self) -> Bool {
+  match self {
+    :bad_limits | :bad_position | :bad_site | :bad_time | :bad_tower | :bad_motors => true
+    :sun_down | :sun_too_low | :grazing_light | :out_of_reach | :failed_check => false
+    :tower_in_the_way => false
+  }
+}
+
+fn scene_of(
+  unix_seconds: Int,
+  site: Site,
+  mirror: Position,
+  receiver: Position,
+  tick_seconds: Int,
+  tower: Tower,
+) -> Scene {
+  outline = Outline(tower, mirror, receiver)
+  Scene { now: F64(unix_seconds), tick: F64(tick_seconds), site, outline }
+}

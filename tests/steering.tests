@@ -1,0 +1,115 @@
+// Tries steering on the usual plant, with its beams traced by the separate model.
+
+import /cylinder { Tower }
+import /heliostat { Reason, State, Steering }
+import /mount { Limits, Motors, Pose, Travel }
+import /optics { Position }
+import /sun { Site, last_time }
+import /tracer { Plant }
+import ./rig { Rig }
+
+fn pose(azimuth: F64, elevation: F64) -> Pose { Pose { azimuth, elevation } }
+
+// Noon in Nevada on 2027-12-21, with the mirror 400 m north of the tower.
+fn usual(azimuth: F64, elevation: F64) -> Rig {
+  Rig {
+    time: 1_829_418_455,
+    site: Site { latitude: 38.24, longitude: -117.36 },
+    plant: Plant {
+      mirror: Position { east: 0.0, north: 400.0, up: 3.0 },
+      receiver: Position { east: 0.0, north: 0.0, up: 150.0 },
+      tower: Tower { radius: 5.0, foot: 0.0, top: 146.0 },
+    },
+    limits: Limits {
+      azimuth: Travel { min: 0.0, max: 360.0 },
+      elevation: Travel { min: 5.0, max: 90.0 },
+    },
+    motors: Motors { angles: pose(azimuth, elevation), azimuth_speed: 0.25, elevation_speed: 0.25 },
+    tick: 5,
+  }
+}
+
+fn is_near(found: Pose?, azimuth: F64, elevation: F64) -> Bool {
+  found is some(angles)
+    and angles.azimuth.is_near(azimuth, 0.005)
+    and angles.elevation.is_near(elevation, 0.005)
+}
+
+fn refusal(reason: Reason, goal: Pose?) -> Steering {
+  Steering { state: :parked, step: none, goal, reason, is_clear: false }
+}
+
+test "a mirror that's within a step of its aim goes exactly there" {
+  rig = usual(180.0, 24.3)
+  :track(aimed) = rig.aim() else panic("it should track")
+  expect rig.steer()
+    == Steering { state: :on_target, step: aimed, goal: aimed, reason: none, is_clear: true }
+  expect is_near(aimed, 180.0, 24.27)
+}
+
+test "a mirror that's lying flat turns to its target" {
+  var rig = usual(180.0, 90.0)
+  answers = rig.run(300)
+  expect answers[0].state == :turning and answers.all(answer => answer.is_clear)
+  expect answers.last()?.state == :on_target
+}
+
+test "a mirror that can't see over the tower parks, though aiming tells it to track" {
+  var rig = usual(180.0, 90.0)
+  rig.plant.mirror.north = 150.0
+  flat = pose(180.0, 90.0)
+  parked = Steering {
+    state: :parked,
+    step: flat,
+    goal: flat,
+    reason: :tower_in_the_way,
+    is_clear: true,
+  }
+
+  expect rig.steer() == parked
+  expect rig.aim() is :track(aimed) and is_near(aimed, 180.0, 36.39)
+
+  rig.time += 12 * 3600
+  expect rig.steer() == Steering { ..parked, reason: :sun_down }
+}
+
+test "a mirror that can just see over the tower is on target" {
+  var rig = usual(180.0, 29.4)
+  rig.plant.mirror.north = 250.0
+  expect rig.steer().state == :on_target and rig.steer().is_clear
+}
+
+test "bad motors, a bad tower and a bad time each outrank the last, and give no step" {
+  var rig = usual(180.0, 24.3)
+  match each(0..5) {
+    0 => rig.motors.azimuth_speed = 0.0
+    1 => rig.motors.elevation_speed = 0.0
+    2 => rig.tick = each(61, 0, Int.min_value(), Int.max_value())
+    3 => rig.motors.angles.elevation = 90.5
+    else => rig.motors.angles.azimuth = F64.nan()
+  }
+
+  expect rig.steer() == refusal(:bad_motors, pose(180.0, 90.0))
+  expect Rig { ..rig, time: rig.time + 12 * 3600 }.steer()
+    == refusal(:bad_motors, pose(180.0, 90.0))
+
+  if each(true, false) { rig.plant.tower.radius = 101.0 } else { rig.plant.tower.top = 151.0 }
+  expect rig.steer() == refusal(:bad_tower, pose(180.0, 90.0))
+
+  rig.time = 946_684_800
+  expect rig.steer() == refusal(:bad_time, pose(360.0, 45.0))
+
+  rig.site.latitude = 91.0
+  expect rig.steer() == refusal(:bad_site, pose(360.0, 45.0))
+
+  rig.plant.mirror = rig.plant.receiver
+  expect rig.steer() == refusal(:bad_position, pose(180.0, 90.0))
+
+  rig.limits.azimuth.min = 361.0
+  expect rig.steer() == refusal(:bad_limits, none)
+}
+
+test "a tick may run past the end of 2099" {
+  answer = Rig { ..usual(180.0, 90.0), time: last_time, tick: 60 }.steer()
+  expect answer.state == :turning and answer.is_clear
+}
