@@ -28,45 +28,50 @@ pub fn Budget.spend(edit self, looks: u32) -> Bool {
   can_afford
 }
 
-// A beam that's 0.1° from the tower has 0.05° of room, and the fastest moves at 28.3° a second. So
-// it's never within `min_stride` seconds of the tower, and a tick of 60 s fits in `looks_per_step`.
-const min_stride = 0.0015
+// A beam that's 0.1° from the tower has 0.05° of room, of which the sun's drift takes an eighth.
+// The fastest moves 1,700° in the longest tick, so this many looks are enough for it.
 const looks_per_step = 40_000
 
 // These are in radians. A beam that's nearer than `min_room` is taken to be on the tower.
-const min_room = 2e-6
+pub const min_room = 2e-6
 const rounding = 1e-7
 const sun_speed = sun.max_speed.to_radians()
 
 // Returns whether the beam misses the tower at every instant of the tick that begins now.
 pub fn Scene.is_clear(self, motors: Motors, step: Pose) -> Bool {
   var budget = Budget { looks: looks_per_step }
-  @clear_until(Move { motors, end: step, start: 0.0 }, @tick, 0.0, edit budget) >= @tick
+  @clear_until(Move { motors, end: step, start: 0.0 }, 0.0, @tick, min_room, edit budget) >= @tick
 }
 
-// Returns the time up to which the beam surely misses the tower, looking no further than `until`.
-// It stops early if it finds the beam within `margin` radians, or if the budget runs out.
-pub fn Scene.clear_until(self, move: Move, until: F64, margin: F64, edit budget: Budget) -> F64 {
-  if not budget.spend(sun_cost) { return move.start }
+// Returns the time between `from` and `until` up to which the beam surely misses the tower. It
+// stops early if a look finds less room than `margin` radians, or if the budget runs out.
+pub fn Scene.clear_until(
+  self,
+  move: Move,
+  from: F64,
+  until: F64,
+  margin: F64,
+  edit budget: Budget,
+) -> F64 {
+  if not budget.spend(sun_cost) { return from }
 
-  var time = move.start, sun_time = time, light = @sun_at(time)
+  var time = from, sun_time = time, light = @sun_at(time)
   while time < until and budget.spend(1) {
     decreases budget.looks
 
     pose = move.pose_at(time)
-    room = @room(pose, light) - margin
-    speed = 2.0 * move.turning_speed(pose) + sun_speed
-    needed = max(min_room, speed * min_stride)
+    room = @room(pose, light)
 
     // The sun is only found again once its drift matters.
     drift = sun_speed * (time - sun_time)
-    if drift > 0.0 and room < max(needed, 8.0 * drift) {
+    if drift > 0.0 and room < max(margin, 8.0 * drift) {
       if not budget.spend(sun_cost) { break }
       (sun_time, light) = (time, @sun_at(time))
       continue
     }
 
-    to_tower = if room >= needed { (room - drift - rounding) / speed } else { 0.0 }
+    speed = 2.0 * move.turning_speed(pose) + sun_speed
+    to_tower = if room >= margin { (room - drift - rounding) / speed } else { 0.0 }
     to_sunrise = if -light.z >= min_room { (-light.z - drift - rounding) / sun_speed } else { 0.0 }
     stride = max(to_tower, to_sunrise)
     if not (stride > 0.0) { break }
@@ -88,7 +93,7 @@ fn Scene.room(self, pose: Pose, light: Direction) -> F64 {
   max(@outline.room(optics.mirrored(light, normal)), -light.dot(normal))
 }
 
-pub fn Move.pose_at(self, time: F64) -> Pose { @motors.run(@end, time - @start) }
+fn Move.pose_at(self, time: F64) -> Pose { @motors.run(@end, time - @start) }
 
 // Returns the fastest that the mirror's facing turns, in radians a second, from this pose on. The
 // beam turns up to twice as fast.

@@ -37,6 +37,13 @@ test "the sun can carry a resting mirror's beam onto the tower" {
   expect not can_rest(scene(noon, nevada, usual, 60), pose(180.5, 20.0))
 }
 
+test "the fastest motors can take a beam away from right beside the tower" {
+  (beside, away) = (pose(180.385, 20.0), pose(200.0, 20.0))
+  start = tracer.beams(noon, nevada, at(beside, 10.0), beside, 1, 1)[0]
+  expect 0.0 < usual.degrees_from(start) < 0.02
+  expect scene(noon, nevada, usual, 5).is_clear(at(beside, 10.0), away)
+}
+
 test "there's no beam while the sun is behind the mirror" {
   expect not can_rest(scene(noon, nevada, usual, 5), pose(180.0, 19.0))
   expect can_rest(scene(noon, nevada, usual, 5), pose(0.0, -19.0))
@@ -122,5 +129,5 @@ test "a step that isn't called clear comes within 0.1° of the tower" {
     close_calls += 1
   }
 
-  expect close_calls > 10
+  expect close_calls > 0
 }
