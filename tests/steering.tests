@@ -113,3 +113,64 @@ test "a tick may run past the end of 2099" {
   answer = Rig { ..usual(180.0, 90.0), time: last_time, tick: 60 }.steer()
   expect answer.state == :turning and answer.is_clear
 }
+
+test "a beam that's on the tower gets off it" {
+  var rig = usual(180.0, 20.0)
+  answers = rig.run(120)
+  expect not answers[0].is_clear and answers[0].state == :held
+  expect answers[2..].all(answer => answer.is_clear)
+}
+
+test "a beam gets off the tower by whichever motor is quicker" {
+  var rig = usual(180.0, 20.0)
+  rig.motors = Motors { ..rig.motors, azimuth_speed: 0.01, elevation_speed: 10.0 }
+  expect rig.run(60)[1..].all(answer => answer.is_clear)
+}
+
+test "a mirror that can't move says that its beam isn't clear" {
+  var rig = usual(180.0, 20.0)
+  rig.limits = Limits {
+    azimuth: Travel { min: 180.0, max: 180.0 },
+    elevation: Travel { min: 20.0, max: 20.0 },
+  }
+
+  expect rig.run(10).all(answer => answer.state == :parked and not answer.is_clear)
+}
+
+fn fenced_in(azimuth: F64) -> Rig {
+  limits = Limits {
+    azimuth: Travel { min: 120.0, max: 270.0 },
+    elevation: Travel { min: 20.0, max: 20.0 },
+  }
+
+  Rig { ..usual(azimuth, 20.0), limits }
+}
+
+test "a mirror is held if the only way to its goal crosses the tower" {
+  var rig = fenced_in(150.0)
+  answers = rig.run(600)
+  for answer in answers {
+    expect answer.is_clear and answer.reason == :out_of_reach and answer.state != :parked
+    expect answer.goal == pose(195.0, 20.0)
+  }
+
+  expect answers.last()?.state == :held
+  expect fenced_in(194.0).steer().state == :parked and fenced_in(194.0).steer().is_clear
+}
+
+test "a held mirror moves aside as the sun brings its beam toward the tower" {
+  var rig = Rig { ..fenced_in(181.0), tick: 30 }
+  rig.limits.azimuth = Travel { min: 100.0, max: 200.0 }
+  answers = rig.run(1800)
+  expect answers.all(answer => answer.is_clear and answer.state != :parked)
+  expect answers.last()?.state == :held and rig.motors.angles.azimuth > 184.0
+}
+
+// The sun is climbing, so the beam sinks by 0.15° in a minute. It has 0.04° above the tower's rim.
+test "a mirror isn't sent to its target if the beam would drift onto the tower within the tick" {
+  var rig = Rig { ..usual(180.0, 90.0), tick: 60 }
+  rig.time -= 3 * 3600
+  rig.plant.mirror.north = 195.0
+  answers = rig.run(600)
+  expect answers.all(answer => answer.is_clear and answer.state != :on_target)
+}
