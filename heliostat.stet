@@ -160,7 +160,7 @@ export fn aim(
   :track(pose)
 }
 
-fn tracking_pose(sun: SunPosition, target: Direction, limits: Limits) -> Pose fails Reason {
+pub fn tracking_pose(sun: SunPosition, target: Direction, limits: Limits) -> Pose fails Reason {
   claim if succeeds {
     rules.lights(result, sun, target) and is_reachable(result, limits)
   }

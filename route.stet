@@ -1,10 +1,20 @@
 // Chooses a mirror's next step toward its goal. Every step should leave the mirror a way out, which
 // is one move to a pose where it could rest, with its beam off the tower for the next half hour.
 
+import ./heliostat
 import ./mount { Limits, Motors, Pose, Travel }
+import ./optics { Direction }
+import ./sun
 import ./sweep { Budget, Move, Scene }
 
-pub data Planner { scene: Scene, limits: Limits, motors: Motors, goal: Pose }
+pub data Planner {
+  scene: Scene,
+  limits: Limits,
+  motors: Motors,
+  goal: Pose,
+  // The way to the receiver, if the goal is to light it. Such a goal moves with the sun.
+  target: Direction?,
+}
 
 // How many seconds a way out has to last.
 const foresight = 1800.0
@@ -15,19 +25,115 @@ const margin = F64(0.02).to_radians()
 
 // The looks that each search may take.
 const looks_for_goal = 6000
+const looks_for_route = 40_000
 const looks_for_escape = 12_000
 
 // Returns the step, and whether it's on a clear way to the goal.
 pub fn Planner.next_step(self) -> (Pose, Bool) {
-  step = @step_to(@goal)
+  // On most calls the mirror can be at its goal, or can drive straight there.
   var budget = Budget { looks: looks_for_goal }
-  is_clear = @scene.is_clear(@motors, step)
-  if is_clear and @leaves_way_out(step, edit budget) { return (step, true) }
+  can_arrive = @step_to(@goal) == @goal and @scene.is_clear(@motors, @goal)
+  if can_arrive and @leaves_way_out(@goal, edit budget) { return (@goal, true) }
+  if @find_route(1, true, edit budget) is some(step) { return (step, true) }
 
   // A mirror that has no way out has none to lose.
   (end, clear_for) = @escape()
-  if is_clear and clear_for < foresight { return (step, true) }
+  has_way_out = clear_for >= foresight
+  if can_arrive and not has_way_out { return (@goal, true) }
+
+  budget = Budget { looks: looks_for_route }
+  if @find_route(stop_count, has_way_out, edit budget) is some(step) { return (step, true) }
   (@step_to(if clear_for < @scene.tick { @way_off() } else { end }), false)
+}
+
+// Where a mirror is, or its goal, at the start of a tick.
+data Point { pose: Pose, time: F64 }
+
+// Returns the first step of the quickest clear route that it finds. A route may go by a stop of the
+// present pose and then by a stop of the goal, of which it tries the first `count` each. What's
+// left of a route is such a route too, so the next call finds it again, or a quicker one.
+fn Planner.find_route(self, count: Int, needs_way_out: Bool, edit budget: Budget) -> Pose? {
+  proved require count <= stop_count
+
+  start = Point { pose: @motors.angles, time: 0.0 }
+  var best: Pose? = none, soonest = F64.infinity()
+  for first in 0..count {
+    corner = if first == 0 {
+      start
+    } else {
+      @reach(start, stop(start.pose, @limits, first) else continue)
+    }
+
+    if corner.time >= soonest { continue }
+    if first > 0 and not @is_leg_clear(start, corner, edit budget) { continue }
+
+    (_, _, guess) =
+      @meet(corner, 0, Point { pose: @goal, time: 0.0 }, soonest, edit budget) else continue
+    for last in 0..count {
+      (approach, end, _) = @meet(corner, last, guess, soonest, edit budget) else continue
+      if not @is_leg_clear(corner, approach, edit budget) { continue }
+      if last > 0 and not @is_leg_clear(approach, end, edit budget) { continue }
+
+      step = @step_to(if first > 0 { corner.pose } else { approach.pose })
+      if needs_way_out and not @leaves_way_out(step, edit budget) {
+        if first > 0 { break } else { continue }
+      }
+
+      (best, soonest) = (step, end.time)
+    }
+  }
+
+  best
+}
+
+// Works out when a mirror would catch up with its goal, going by one of the goal's stops. Returns
+// that stop, the arrival and the goal that it's for, or none if it wouldn't arrive before `limit`.
+fn Planner.meet(
+  self,
+  from: Point,
+  last: Int,
+  guess: Point,
+  limit: F64,
+  edit budget: Budget,
+) -> (Point, Point, Point)? {
+  proved require 0 <= last < stop_count
+
+  var goal = guess
+  for tries in 1..=6 {
+    approach = @reach(from, try stop(goal.pose, @limits, last))
+    end = if last == 0 { approach } else { @reach(approach, goal.pose) }
+    if end.time >= limit { return none }
+
+    time = end.time - @scene.tick
+    if time <= goal.time or tries == 6 { return (approach, end, goal) }
+    if not budget.spend(2 * sweep.sun_cost) { return none }
+    goal = Point { pose: @goal_at(time) else return (approach, end, goal), time }
+  }
+
+  none
+}
+
+// Returns where a moving goal will be, or none if the mirror is to park now or then.
+fn Planner.goal_at(self, time: F64) -> Pose? {
+  target = try @target
+  heliostat.tracking_pose(
+    sun.position_at(@scene.now + time, @scene.site),
+    target,
+    @limits,
+  ) catch _ {
+    return none
+  }
+}
+
+// A mirror only gets a new step at each tick, so a leg takes a whole number of them.
+fn Planner.reach(self, from: Point, end: Pose) -> Point {
+  seconds = Motors { ..@motors, angles: from.pose }.time_to(end)
+  Point { pose: end, time: from.time + max(1.0, (seconds / @scene.tick).ceil()) * @scene.tick }
+}
+
+fn Planner.is_leg_clear(self, from: Point, to: Point, edit budget: Budget) -> Bool {
+  move = @move(from.pose, to.pose, from.time)
+  @scene.clear_until(move, from.time, to.time, margin, edit budget) >= to.time
 }
 
 fn Planner.step_to(self, end: Pose) -> Pose { @motors.run(end, @scene.tick) }

@@ -110,7 +110,8 @@ export fn steer(
   end = goal else return refusal
 
   scene = scene_of(unix_seconds, site, mirror, receiver, tick_seconds, tower)
-  (step, has_way) = Planner { scene, limits, motors, goal: end }.next_step()
+  target = if reason is none { optics.between(mirror, receiver) } else { none }
+  (step, has_way) = Planner { scene, limits, motors, goal: end, target }.next_step()
   state: State = if step == end {
     if reason is none { :on_target } else { :parked }
   } else if has_way {

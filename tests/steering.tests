@@ -119,6 +119,7 @@ test "a beam that's on the tower gets off it" {
   answers = rig.run(120)
   expect not answers[0].is_clear and answers[0].state == :held
   expect answers[2..].all(answer => answer.is_clear)
+  expect answers.last()?.state == :on_target
 }
 
 test "a beam gets off the tower by whichever motor is quicker" {
@@ -173,4 +174,14 @@ test "a mirror isn't sent to its target if the beam would drift onto the tower w
   rig.plant.mirror.north = 195.0
   answers = rig.run(600)
   expect answers.all(answer => answer.is_clear and answer.state != :on_target)
+}
+
+test "a beam that's on the ground goes round the tower to its target" {
+  var rig = usual(180.0, 5.0)
+  straight = tracer.beams(rig.time, rig.site, rig.motors, pose(180.0, 24.27), 80, 100)
+  expect (F64(straight.count(beam => rig.plant.is_lit_by(beam))) / 101.0).round() == 41.0
+
+  answers = rig.run(180)
+  expect answers.all(answer => answer.is_clear and answer.state != :held)
+  expect answers.last()?.state == :on_target
 }
