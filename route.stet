@@ -28,89 +28,95 @@ const looks_for_goal = 6000
 const looks_for_route = 40_000
 const looks_for_escape = 12_000
 
+// Aiming takes as long as this many looks.
+const goal_cost = 8
+
 // Returns the step, and whether it's on a clear way to the goal.
 pub fn Planner.next_step(self) -> (Pose, Bool) {
   // On most calls the mirror can be at its goal, or can drive straight there.
   var budget = Budget { looks: looks_for_goal }
   can_arrive = @step_to(@goal) == @goal and @scene.is_clear(@motors, @goal)
   if can_arrive and @leaves_way_out(@goal, edit budget) { return (@goal, true) }
-  if @find_route(1, true, edit budget) is some(step) { return (step, true) }
+
+  straight = @plan(@start(), :straight, edit budget)
+  is_worth_going = @can_follow_goal(straight.end, edit budget)
+  if is_worth_going and @is_route_clear(straight, edit budget) {
+    step = @step_to(straight.end.pose)
+    if @leaves_way_out(step, edit budget) { return (step, true) }
+  }
 
   // A mirror that has no way out has none to lose.
   (end, clear_for) = @escape()
   has_way_out = clear_for >= foresight
   if can_arrive and not has_way_out { return (@goal, true) }
+  if is_worth_going and @find_route(has_way_out) is some(step) { return (step, true) }
 
-  budget = Budget { looks: looks_for_route }
-  if @find_route(stop_count, has_way_out, edit budget) is some(step) { return (step, true) }
   (@step_to(if clear_for < @scene.tick { @way_off() } else { end }), false)
 }
 
-// Where a mirror is, or its goal, at the start of a tick.
+// Where a mirror is at the start of a tick.
 data Point { pose: Pose, time: F64 }
 
-// Returns the first step of the quickest clear route that it finds. A route may go by a stop of the
-// present pose and then by a stop of the goal, of which it tries the first `count` each. What's
-// left of a route is such a route too, so the next call finds it again, or a quicker one.
-fn Planner.find_route(self, count: Int, needs_way_out: Bool, edit budget: Budget) -> Pose? {
-  proved require count <= stop_count
+// How a route comes to the goal: with both motors at once, or with one and then the other.
+type Finish = straight | turn_first | tilt_first
 
-  start = Point { pose: @motors.angles, time: 0.0 }
-  var best: Pose? = none, soonest = F64.infinity()
-  for first in 0..count {
-    corner = if first == 0 {
-      start
-    } else {
-      @reach(start, stop(start.pose, @limits, first) else continue)
-    }
+// Two legs that lead to the goal. A straight route is all in the first.
+data Route { from: Point, bend: Point, end: Point }
 
-    if corner.time >= soonest { continue }
-    if first > 0 and not @is_leg_clear(start, corner, edit budget) { continue }
+fn Planner.start(self) -> Point { Point { pose: @motors.angles, time: 0.0 } }
 
-    (_, _, guess) =
-      @meet(corner, 0, Point { pose: @goal, time: 0.0 }, soonest, edit budget) else continue
-    for last in 0..count {
-      (approach, end, _) = @meet(corner, last, guess, soonest, edit budget) else continue
-      if not @is_leg_clear(corner, approach, edit budget) { continue }
-      if last > 0 and not @is_leg_clear(approach, end, edit budget) { continue }
+// Returns the first step of the quickest clear way that it finds, which is a move to a stop and
+// then a route. What's left of such a way is one too, so the next call finds it again, or a quicker
+// one.
+fn Planner.find_route(self, needs_way_out: Bool) -> Pose? {
+  var best: Pose? = none, soonest = F64.infinity(), budget = Budget { looks: looks_for_route }
+  for index in 0..stop_count {
+    end = stop(@motors.angles, @limits, index) else continue
+    corner = if index == 0 { @start() } else { @leg(@start(), end) }
+    if corner.time >= soonest or not @is_leg_clear(@start(), corner, edit budget) { continue }
 
-      step = @step_to(if first > 0 { corner.pose } else { approach.pose })
-      if needs_way_out and not @leaves_way_out(step, edit budget) {
-        if first > 0 { break } else { continue }
-      }
+    for finish in [Finish.straight, :turn_first, :tilt_first] {
+      route = @plan(corner, finish, edit budget)
+      if route.end.time >= soonest or not @is_route_clear(route, edit budget) { continue }
 
-      (best, soonest) = (step, end.time)
+      step = @step_to(if index == 0 { route.bend.pose } else { end })
+      if needs_way_out and not @leaves_way_out(step, edit budget) { continue }
+      (best, soonest) = (step, route.end.time)
     }
   }
 
   best
 }
 
-// Works out when a mirror would catch up with its goal, going by one of the goal's stops. Returns
-// that stop, the arrival and the goal that it's for, or none if it wouldn't arrive before `limit`.
-fn Planner.meet(
-  self,
-  from: Point,
-  last: Int,
-  guess: Point,
-  limit: F64,
-  edit budget: Budget,
-) -> (Point, Point, Point)? {
-  proved require 0 <= last < stop_count
+// Returns a route to where the goal will be when the route's last tick begins. The present goal
+// wouldn't do: it's just above the tower, so the sun may soon carry its beam onto the tower.
+fn Planner.plan(self, from: Point, finish: Finish, edit budget: Budget) -> Route {
+  var route = @route(from, finish, @goal), goal_time = 0.0
+  for _ in 0..6 {
+    time = route.end.time - @scene.tick
+    if time <= goal_time or not budget.spend(goal_cost) { break }
 
-  var goal = guess
-  for tries in 1..=6 {
-    approach = @reach(from, try stop(goal.pose, @limits, last))
-    end = if last == 0 { approach } else { @reach(approach, goal.pose) }
-    if end.time >= limit { return none }
-
-    time = end.time - @scene.tick
-    if time <= goal.time or tries == 6 { return (approach, end, goal) }
-    if not budget.spend(2 * sweep.sun_cost) { return none }
-    goal = Point { pose: @goal_at(time) else return (approach, end, goal), time }
+    goal = @goal_at(time) else break
+    (route, goal_time) = (@route(from, finish, goal), time)
   }
 
-  none
+  route
+}
+
+fn Planner.route(self, from: Point, finish: Finish, goal: Pose) -> Route {
+  bend = @leg(from, match finish {
+    :straight => goal
+    :turn_first => Pose { ..from.pose, azimuth: goal.azimuth }
+    :tilt_first => Pose { ..from.pose, elevation: goal.elevation }
+  })
+
+  Route { from, bend, end: if finish is :straight { bend } else { @leg(bend, goal) } }
+}
+
+// It's no use arriving if the very next step has to be away from the goal.
+fn Planner.can_follow_goal(self, arrival: Point, edit budget: Budget) -> Bool {
+  next = Point { pose: @goal_at(arrival.time) else arrival.pose, time: arrival.time + @scene.tick }
+  @is_leg_clear(arrival, next, edit budget)
 }
 
 // Returns where a moving goal will be, or none if the mirror is to park now or then.
@@ -126,9 +132,14 @@ fn Planner.goal_at(self, time: F64) -> Pose? {
 }
 
 // A mirror only gets a new step at each tick, so a leg takes a whole number of them.
-fn Planner.reach(self, from: Point, end: Pose) -> Point {
+fn Planner.leg(self, from: Point, end: Pose) -> Point {
   seconds = Motors { ..@motors, angles: from.pose }.time_to(end)
   Point { pose: end, time: from.time + max(1.0, (seconds / @scene.tick).ceil()) * @scene.tick }
+}
+
+fn Planner.is_route_clear(self, route: Route, edit budget: Budget) -> Bool {
+  @is_leg_clear(route.from, route.bend, edit budget)
+    and @is_leg_clear(route.bend, route.end, edit budget)
 }
 
 fn Planner.is_leg_clear(self, from: Point, to: Point, edit budget: Budget) -> Bool {

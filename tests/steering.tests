@@ -173,7 +173,7 @@ test "a mirror isn't sent to its target if the beam would drift onto the tower w
   rig.time -= 3 * 3600
   rig.plant.mirror.north = 195.0
   answers = rig.run(600)
-  expect answers.all(answer => answer.is_clear and answer.state != :on_target)
+  expect answers.all(answer => answer.is_clear and answer.state == :held)
 }
 
 test "a beam that's on the ground goes round the tower to its target" {
