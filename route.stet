@@ -25,7 +25,7 @@ const margin = F64(0.02).to_radians()
 
 // The looks that each search may take.
 const looks_for_goal = 6000
-const looks_for_route = 40_000
+const looks_for_route = 30_000
 const looks_for_escape = 12_000
 
 // Aiming takes as long as this many looks.
@@ -39,7 +39,7 @@ pub fn Planner.next_step(self) -> (Pose, Bool) {
   if can_arrive and @leaves_way_out(@goal, edit budget) { return (@goal, true) }
 
   straight = @plan(@start(), :straight, edit budget)
-  is_worth_going = @can_follow_goal(straight.end, edit budget)
+  is_worth_going = @can_follow_goal(straight.end.time, edit budget)
   if is_worth_going and @is_route_clear(straight, edit budget) {
     step = @step_to(straight.end.pose)
     if @leaves_way_out(step, edit budget) { return (step, true) }
@@ -91,10 +91,11 @@ fn Planner.find_route(self, needs_way_out: Bool) -> Pose? {
 // Returns a route to where the goal will be when the route's last tick begins. The present goal
 // wouldn't do: it's just above the tower, so the sun may soon carry its beam onto the tower.
 fn Planner.plan(self, from: Point, finish: Finish, edit budget: Budget) -> Route {
-  var route = @route(from, finish, @goal), goal_time = 0.0
-  for _ in 0..6 {
+  _ = budget.spend(goal_cost)
+  var goal_time = from.time, route = @route(from, finish, @goal_at(goal_time) else @goal)
+  for _ in 0..8 {
     time = route.end.time - @scene.tick
-    if time <= goal_time or not budget.spend(goal_cost) { break }
+    if goal_time - @scene.tick <= time <= goal_time or not budget.spend(goal_cost) { break }
 
     goal = @goal_at(time) else break
     (route, goal_time) = (@route(from, finish, goal), time)
@@ -114,8 +115,9 @@ fn Planner.route(self, from: Point, finish: Finish, goal: Pose) -> Route {
 }
 
 // It's no use arriving if the very next step has to be away from the goal.
-fn Planner.can_follow_goal(self, arrival: Point, edit budget: Budget) -> Bool {
-  next = Point { pose: @goal_at(arrival.time) else arrival.pose, time: arrival.time + @scene.tick }
+fn Planner.can_follow_goal(self, time: F64, edit budget: Budget) -> Bool {
+  arrival = Point { pose: @goal_at(time - @scene.tick) else @goal, time }
+  next = Point { pose: @goal_at(time) else arrival.pose, time: time + @scene.tick }
   @is_leg_clear(arrival, next, edit budget)
 }
 
@@ -156,7 +158,7 @@ fn Planner.move(self, from: Pose, end: Pose, start: F64) -> Move {
 fn Planner.leaves_way_out(self, step: Pose, edit budget: Budget) -> Bool {
   (start, until) = (@scene.tick, @scene.tick + foresight)
 
-  // A long move is the likeliest to do.
+  // A long move upward is the likeliest to do, and those come last.
   for index in reverse 0..stop_count {
     end = stop(step, @limits, index) else continue
     if @scene.clear_until(@move(step, end, start), start, until, margin, edit budget) >= until {
@@ -223,7 +225,7 @@ fn stop(from: Pose, limits: Limits, index: Int) -> Pose? {
   (rank, side) = ((index - 1) / 4, (index - 1) % 4)
   sign = if side % 2 == 0 { 1.0 } else { -1.0 }
   if rank == rank_count {
-    elevation = if side < 2 { limits.elevation.max } else { limits.elevation.min }
+    elevation = if side < 2 { limits.elevation.min } else { limits.elevation.max }
     Pose { azimuth: end_of(limits.azimuth, sign), elevation }
   } else if side < 2 {
     Pose { ..from, elevation: try mark(from.elevation, limits.elevation, sign, rank) }

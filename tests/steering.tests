@@ -185,3 +185,30 @@ test "a beam that's on the ground goes round the tower to its target" {
   expect answers.all(answer => answer.is_clear and answer.state != :held)
   expect answers.last()?.state == :on_target
 }
+
+// The demo's southwest mirror, on its target at some time.
+fn southwest(time: Int) -> Rig {
+  var rig = Rig { ..usual(0.0, 90.0), time }
+  rig.plant.mirror = Position { east: -177.0, north: -177.0, up: 3.0 }
+  rig.limits.azimuth = Travel { min: -135.0, max: 225.0 }
+  :track(aimed) = rig.aim() else panic("it should track")
+  rig.motors.angles = aimed
+  rig
+}
+
+// Its aim passes straight up at about 22:08 UTC on 2027-10-17.
+test "a mirror leaves its target before it's trapped, and comes back" {
+  var rig = southwest(1_823_810_400)
+  answers = rig.run(1500)
+  expect answers.all(answer => answer.is_clear)
+  expect answers[0].state == :on_target and answers.last()?.state == :on_target
+}
+
+// Its aim passes the end of travel at about 23:02 UTC on 2027-12-21. A whole turn takes 24 minutes.
+test "a mirror that has to unwind sets off at once, and passes below the tower" {
+  var rig = southwest(1_829_429_700)
+  answers = rig.run(2100)
+  expect answers.all(answer => answer.is_clear and answer.state != :held)
+  expect 20 * 60 < answers.count(answer => answer.state == :turning) * rig.tick < 26 * 60
+  expect answers.last()?.state == :on_target
+}
