@@ -24,7 +24,8 @@ summary() {
 }
 
 worst_misses() { summary 5; }
-unsafe_parking() { summary 3; }
+hours_on_target() { summary 7; }
+not_clear() { summary 3; }
 on_tower() { summary 1; }
 
 # Prints what dist/day.txt says about the tower, in the words of tower_model.c.
@@ -45,28 +46,59 @@ link demo
 link tower_model
 
 # With no arguments, the day is safe. Its misses are all drift, since each aim is exact when given.
-dist/demo > dist/day.txt
-for status in "sun down" "sun too low" "turning" "ON TARGET" "out of reach"; do
-  grep -q "$status" dist/day.txt
-done
-grep -q "Unsafe parking  On tower$" dist/day.txt
-test "$(on_tower | grep -cx 0)" = 4 || fail "The usual day lit the tower."
-misses=$(worst_misses | paste -sd ' ' -)
-test "$misses" = "0.14 0.30 0.10 0.21" || fail "The usual day's worst misses were $misses."
+expect_usual_day() {
+  heading=$1
+  shift
+  dist/demo "$@" > dist/day.txt
+  for status in "sun down" "sun too low" "turning" "ON TARGET" "out of reach"; do
+    grep -q "$status" dist/day.txt
+  done
+  grep -q "$heading  On tower$" dist/day.txt
+  test "$(on_tower | grep -cx 0)" = 4 || fail "The usual day lit the tower."
+  misses=$(worst_misses | paste -sd ' ' -)
+  test "$misses" = "0.14 0.30 0.10 0.21" || fail "The usual day's worst misses were $misses."
+  hours=$(hours_on_target | paste -sd ' ' -)
+  test "$hours" = "14.3 14.2 14.3 6.7" || fail "The usual day's hours on target were $hours."
+}
 
-# Runs a day into dist/day.txt. The demo has to report the same light on the tower as the model, and
-# exit with 1 exactly when there's any. No beam may miss, and every parked one has to be clear.
+expect_usual_day "Not clear"
+expect_usual_day "Unsafe parking" --straight
+
+# Steers for a day into dist/day.txt. Every tick has to be clear, and no beam may miss.
+expect_steered_day() {
+  dist/demo "$@" > dist/day.txt || fail "For $*, the demo exited with $?."
+  test "$(on_tower | grep -cx 0)" = 4 || fail "For $*, a steered beam lit the tower."
+  test "$(not_clear | grep -cx 0)" = 4 || fail "For $*, a step wasn't clear."
+  test "$(worst_misses | grep -c '^[0-3][.]')" = 4 || fail "For $*, a steered beam missed."
+}
+
+expect_steered_day 38.24 -117.36 2027-10-17
+grep -q "[*]held" dist/day.txt || fail "The southwest mirror wasn't held on 17 October."
+hours_on_target | awk 'NR == 3 { exit $1 < 10.2 }' || fail "The southwest mirror lost too long."
+
+expect_steered_day 0 -69.48 2027-03-20
+expect_steered_day -90 -69.48 2027-12-21
+expect_steered_day -90 0 2020-01-01
+expect_steered_day -90 0 2099-12-31
+
+# These are the days that steering finds hardest at each site. slow/year.sh runs them all.
+for date in 2027-04-01 2027-09-11 2027-12-21; do expect_steered_day 38.24 -117.36 "$date"; done
+for date in 2027-03-13 2027-03-19 2027-09-17; do expect_steered_day -22.77 -69.48 "$date"; done
+
+# Drives straight for a day into dist/day.txt. The demo has to report the same light on the tower as
+# the model, and exit with 1 exactly when there's any. No beam may miss, and every parked one has to
+# be clear.
 expect_day() {
   dist/tower_model "$@" > dist/model.txt
   expected=0
   if grep -q starts dist/model.txt; then expected=1; fi
 
   code=0
-  dist/demo "$@" > dist/day.txt || code=$?
+  dist/demo --straight "$@" > dist/day.txt || code=$?
   test "$code" = "$expected" || fail "For $*, the demo exited with $code and not $expected."
   tower_report | diff dist/model.txt - || fail "For $*, the demo and the model disagree."
   test "$(worst_misses | grep -c '^[0-3][.]')" = 4 || fail "For $*, a beam missed."
-  test "$(unsafe_parking | grep -cx 0)" = 4 || fail "For $*, a parked beam wasn't clear."
+  test "$(not_clear | grep -cx 0)" = 4 || fail "For $*, a parked beam wasn't clear."
 }
 
 expect_usage() {
@@ -84,7 +116,7 @@ expect_report() {
 # The southwest mirror's azimuth motor can't keep up as it passes near facing straight up.
 expect_day 38.24 -117.36 2027-10-17
 expect_report "22:0[78]:.. mirror 2 starts 22:1[67]:.. mirror 2 stops \
-mirror 0 for 0 s mirror 1 for 0 s mirror 2 for (5[23].|540) s mirror 3 for 0 s"
+mirror 0 for 0 s mirror 1 for 0 s mirror 2 for 533 s mirror 3 for 0 s"
 
 # The east mirror's beam crosses the tower as it turns from its parking pose.
 expect_day 38.24 -117.36 2027-03-20
@@ -121,16 +153,30 @@ cc -O2 -Wall -Wextra -Werror -Idist/c hosts/c/demo.c hosts/c/faults.c \
   dist/heliostat_rt.o dist/c/libheliostat.a -lm -o dist/faulty_demo
 
 expect_exit() {
-  code=0
-  FAULT=$2 dist/faulty_demo 38.24 -117.36 2027-06-21 > dist/day.txt || code=$?
-  test "$code" = "$1" || fail "With the fault '$2', the demo exited with $code."
-  test "$(on_tower | grep -cx 0)" = 4 || fail "The fault '$2' lit the tower."
+  for option in --straight ""; do
+    code=0
+    FAULT=$2 dist/faulty_demo $option 38.24 -117.36 2027-06-21 > dist/day.txt || code=$?
+    test "$code" = "$1" || fail "With the fault '$2', the demo $option exited with $code."
+    test "$(on_tower | grep -cx 0)" = 4 || fail "The fault '$2' lit the tower."
+  done
 }
 
 for mirror in 0 1 2 3; do
   expect_exit 0 "$mirror 3.5"
   expect_exit 1 "$mirror 4.5"
   expect_exit 1 "$mirror unclear"
+done
+
+test "$(not_clear | paste -sd ' ' -)" = "0 0 0 5" || fail "A tick on target wasn't counted."
+
+# The demo judges the tower for itself, whatever steering says.
+code=0
+FAULT="2 blind" dist/faulty_demo 38.24 -117.36 2027-10-17 > dist/day.txt || code=$?
+test "$code" = 1 && grep -q "TOWER LIT" dist/day.txt || fail "The demo trusted a blind library."
+test "$(not_clear | grep -cx 0)" = 4 || fail "The blind library didn't call every step clear."
+
+for arguments in "--straight 1" "--straight --straight" "0 0 2027-01-01 --straight"; do
+  expect_usage $arguments
 done
 
 for arguments in "1" "91 0 2027-01-01" "0 nan 2027-01-01" "0 0 2027-02-30" "0 0 1999-12-31" \

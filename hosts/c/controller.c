@@ -38,6 +38,30 @@ void controller_tick(Controller *controller, int64_t now) {
   }
 }
 
+void controller_steer(Controller *controller, int64_t now, Tower tower) {
+  static const State states[] = {
+      [heliostat_State_parked] = PARKED,
+      [heliostat_State_held] = HELD,
+      [heliostat_State_turning] = TURNING,
+      [heliostat_State_on_target] = ON_TARGET,
+  };
+  heliostat_Motors motors = {.angles = controller->motors,
+                             .azimuth_speed = DEGREES_PER_SECOND,
+                             .elevation_speed = DEGREES_PER_SECOND};
+  heliostat_Tower solid = {.radius = tower.radius, .foot = 0, .top = tower.height};
+  heliostat_Steering steering =
+      heliostat_steer(now, &controller->site, &controller->mirror, &controller->receiver,
+                      &controller->limits, &motors, TICK_SECONDS, &solid);
+  controller->steering = steering;
+  controller->state = states[steering.state];
+  controller->tick_start = controller->motors;
+  controller->tick_time = now;
+
+  // Bad input gives no step, so the best that can be done is to drive straight to the parking pose.
+  heliostat_PoseOrNone end = steering.step.is_some ? steering.step : steering.goal;
+  if (end.is_some) run_motors(&controller->motors, end.value, TICK_SECONDS);
+}
+
 typedef struct {
   double east, north, up;
 } Vector;

@@ -7,7 +7,7 @@
 // How often a controller asks the library for a new command.
 enum { TICK_SECONDS = 5 };
 
-typedef enum { ON_TARGET, TURNING, PARKED } State;
+typedef enum { ON_TARGET, TURNING, PARKED, HELD } State;
 
 // A solid upright cylinder under the receiver, from the ground to `height`. Both are in meters.
 typedef struct {
@@ -20,15 +20,19 @@ typedef struct {
   heliostat_Position receiver;
   heliostat_Limits limits;
 
-  heliostat_Pose motors;      // Where the motors are now.
-  heliostat_Pose tick_start;  // Where they were when the latest tick began.
-  int64_t tick_time;          // When that was.
-  heliostat_Command command;  // The library's latest answer.
+  heliostat_Pose motors;        // Where the motors are now.
+  heliostat_Pose tick_start;    // Where they were when the latest tick began.
+  int64_t tick_time;            // When that was.
+  heliostat_Command command;    // The library's latest answer, if the motors drive straight.
+  heliostat_Steering steering;  // Or if they're steered.
   State state;
 } Controller;
 
-// Asks the library what to do at `now`, and runs the motors for one tick.
+// Asks the library for a pose at `now`, and drives the motors straight toward it for one tick.
 void controller_tick(Controller *controller, int64_t now);
+
+// Asks the library for a step round the tower at `now`, and runs the motors for one tick.
+void controller_steer(Controller *controller, int64_t now, Tower tower);
 
 // Traces a ray off the mirror as its motors stand, and returns how many meters from the receiver's
 // center it passes. Returns infinity if no light goes that way.

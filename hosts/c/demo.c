@@ -16,11 +16,14 @@ static const Tower TOWER = {.radius = 5, .height = 146};
 // The demo fails if a mirror that's on target misses the receiver's center by more, in meters.
 static const double RECEIVER_RADIUS = 4;
 
+// Set by --straight, which drives straight to each pose instead of steering round the tower.
+static bool drives_straight;
+
 typedef struct {
   const char *name;
   Controller controller;
   long seconds_on_target;
-  long seconds_in_doubt;  // How long it was parked with a beam that wasn't called clear.
+  long seconds_in_doubt;  // How long its beam wasn't called clear.
   long seconds_on_tower;
   bool is_tower_lit;  // Whether any second of the latest tick was on the tower.
   double worst_miss;
@@ -52,19 +55,40 @@ static const char *status(const Mirror *mirror) {
       [heliostat_Reason_grazing_light] = "grazing light",
       [heliostat_Reason_out_of_reach] = "out of reach",
       [heliostat_Reason_failed_check] = "failed check",
+      [heliostat_Reason_bad_tower] = "bad tower",
+      [heliostat_Reason_bad_motors] = "bad motors",
+      [heliostat_Reason_tower_in_the_way] = "tower in way",
   };
   if (mirror->is_tower_lit) return "TOWER LIT";
 
-  heliostat_Command command = mirror->controller.command;
-  if (command.kind == heliostat_Command_park) return reasons[command.park.reason];
-  return mirror->controller.state == ON_TARGET ? "ON TARGET" : "turning";
+  const Controller *controller = &mirror->controller;
+  if (controller->state == HELD) return "held";
+  if (drives_straight) {
+    heliostat_Command command = controller->command;
+    if (command.kind == heliostat_Command_park) return reasons[command.park.reason];
+  } else if (controller->steering.reason.is_some) {
+    return reasons[controller->steering.reason.value];
+  }
+  return controller->state == ON_TARGET ? "ON TARGET" : "turning";
+}
+
+// Steering judges every tick, but aiming only judges a parking pose.
+static bool is_in_doubt(const Controller *controller) {
+  if (!drives_straight) return !controller->steering.is_clear;
+  heliostat_Command command = controller->command;
+  return command.kind == heliostat_Command_park && !command.park.is_beam_clear;
 }
 
 // Runs a mirror for one tick, and returns whether its status changed.
 static bool tick(Mirror *mirror, int64_t now) {
   Controller *controller = &mirror->controller;
-  const char *before = status(mirror);
-  controller_tick(controller, now);
+  bool is_first = controller->tick_time == 0;
+  const char *before = is_first ? "" : status(mirror);
+  if (drives_straight) {
+    controller_tick(controller, now);
+  } else {
+    controller_steer(controller, now, TOWER);
+  }
 
   int seconds_on_tower = controller_seconds_on_tower(controller, TOWER);
   mirror->seconds_on_tower += seconds_on_tower;
@@ -76,10 +100,8 @@ static bool tick(Mirror *mirror, int64_t now) {
     if (latest > heliostat_last_time) latest = heliostat_last_time;
     mirror->worst_miss = fmax(mirror->worst_miss, controller_miss(controller, latest));
     mirror->seconds_on_target += TICK_SECONDS;
-  } else if (controller->command.kind == heliostat_Command_park &&
-             !controller->command.park.is_beam_clear) {
-    mirror->seconds_in_doubt += TICK_SECONDS;
   }
+  if (is_in_doubt(controller)) mirror->seconds_in_doubt += TICK_SECONDS;
 
   return strcmp(before, status(mirror)) != 0;
 }
@@ -119,7 +141,7 @@ static void run_day(Mirror *mirrors, heliostat_Site site, int64_t midnight) {
 static bool print_summary(const Mirror *mirrors) {
   bool is_safe = true;
   printf("\n%-20s  %-15s  %9s  %10s  %14s  %8s\n", "Mirror", "Azimuth travel", "On target",
-         "Worst miss", "Unsafe parking", "On tower");
+         "Worst miss", drives_straight ? "Unsafe parking" : "Not clear", "On tower");
   for (int i = 0; i < MIRROR_COUNT; i++) {
     const Mirror *mirror = &mirrors[i];
     heliostat_Travel travel = mirror->controller.limits.azimuth;
@@ -152,13 +174,18 @@ static bool parse_date(const char *text, int64_t *seconds) {
 }
 
 static int usage(void) {
-  fputs("Usage: demo [LATITUDE LONGITUDE YYYY-MM-DD]\n"
+  fputs("Usage: demo [--straight] [LATITUDE LONGITUDE YYYY-MM-DD]\n"
         "Latitude is -90 to 90, longitude is -180 to 180, and the whole local day has to be\n"
         "within the years 2020 to 2099 in UTC.\n", stderr);
   return 2;
 }
 
 int main(int count, char **arguments) {
+  drives_straight = count > 1 && strcmp(arguments[1], "--straight") == 0;
+  if (drives_straight) {
+    count--;
+    arguments++;
+  }
   if (count != 1 && count != 4) return usage();
 
   heliostat_Site site = {.latitude = 38.24, .longitude = -117.36};

@@ -26,6 +26,8 @@ static const Controller NEVADA = {
     .motors = {.azimuth = 180, .elevation = 90},
 };
 
+static const Tower TOWER = {.radius = 5, .height = 146};
+
 static void run(Controller *controller, int64_t from, int64_t to) {
   for (int64_t now = from; now <= to; now += TICK_SECONDS) controller_tick(controller, now);
 }
@@ -45,6 +47,29 @@ static void test_the_sun_matches_nrels_example(void) {
 static void test_a_zeroed_command_says_to_park(void) {
   heliostat_Command command = {0};
   EXPECT(command.kind == heliostat_Command_park && !command.park.pose.is_some);
+}
+
+static void test_a_zeroed_steering_says_to_park(void) {
+  heliostat_Steering steering = {0};
+  EXPECT(steering.state == heliostat_State_parked && !steering.step.is_some && !steering.is_clear);
+}
+
+static void test_a_steered_mirror_goes_round_the_tower(void) {
+  Controller controller = NEVADA;
+  controller.motors.elevation = 5;
+  for (int64_t now = NOON; now < NOON + 180; now += TICK_SECONDS) {
+    controller_steer(&controller, now, TOWER);
+    EXPECT(controller.steering.is_clear && controller_seconds_on_tower(&controller, TOWER) == 0);
+  }
+  EXPECT(controller.state == ON_TARGET && controller_miss(&controller, NOON + 175) < 1e-6);
+}
+
+static void test_a_steered_mirror_parks_when_it_gets_no_step(void) {
+  Controller controller = NEVADA;
+  for (int64_t now = 0; now < HOUR; now += TICK_SECONDS) controller_steer(&controller, now, TOWER);
+  EXPECT(controller.state == PARKED && !controller.steering.is_clear);
+  EXPECT(controller.steering.reason.value == heliostat_Reason_bad_time);
+  EXPECT(controller.motors.azimuth == 360 && controller.motors.elevation == 45);
 }
 
 static void test_a_mirror_is_on_target_only_once_it_has_turned(void) {
@@ -100,7 +125,7 @@ static int seconds_when_stuck(Controller controller, heliostat_Pose pose, int64_
   controller.limits.azimuth.min = NAN;
   controller_tick(&controller, now);
   EXPECT(controller.state == PARKED);
-  return controller_seconds_on_tower(&controller, (Tower){.radius = 5, .height = 146});
+  return controller_seconds_on_tower(&controller, TOWER);
 }
 
 // The same at noon, with its beam on a point.
@@ -170,6 +195,9 @@ static void test_a_year_at(double latitude) {
 int main(void) {
   test_the_sun_matches_nrels_example();
   test_a_zeroed_command_says_to_park();
+  test_a_zeroed_steering_says_to_park();
+  test_a_steered_mirror_goes_round_the_tower();
+  test_a_steered_mirror_parks_when_it_gets_no_step();
   test_a_mirror_is_on_target_only_once_it_has_turned();
   test_a_lost_clock_turns_the_mirror_from_the_tower();
   test_nonsense_parks_and_doesnt_crash();

@@ -1,4 +1,4 @@
-// Works out when the demo's mirrors light its tower, for test/hosts.sh to check the demo against.
+// Works out when mirrors that drive straight light the tower, for test/hosts.sh to check the demo.
 // It has its own mirrors, motors and geometry, so that a slip in the demo's can't hide itself.
 //
 // It takes the demo's three arguments. It prints a line for each tick at which a mirror starts or
