@@ -31,8 +31,21 @@ const looks_for_escape = 12_000
 // Aiming takes as long as this many looks.
 const goal_cost = 8
 
-// Returns the step, and whether it's on a clear way to the goal.
-pub fn Planner.next_step(self) -> (Pose, Bool) {
+// `has_way` says whether the step is on a clear way to the goal.
+pub data Step { end: Pose, has_way: Bool, is_clear: Bool }
+
+// The searches only propose a step. It's judged here, whatever they think of it.
+pub fn Planner.next_step(self) -> Step {
+  (toward, has_way) = @propose()
+  end = @step_to(toward)
+  if @scene.is_clear(@motors, end) { return Step { end, has_way, is_clear: true } }
+
+  can_rest = @scene.is_clear(@motors, @motors.angles)
+  Step { end: if can_rest { @motors.angles } else { end }, has_way: false, is_clear: can_rest }
+}
+
+// Returns a pose to drive toward, and whether that's on a clear way to the goal.
+fn Planner.propose(self) -> (Pose, Bool) {
   // On most calls the mirror can be at its goal, or can drive straight there.
   var budget = Budget { looks: looks_for_goal }
   can_arrive = @step_to(@goal) == @goal and @scene.is_clear(@motors, @goal)
@@ -51,7 +64,7 @@ pub fn Planner.next_step(self) -> (Pose, Bool) {
   if can_arrive and not has_way_out { return (@goal, true) }
   if is_worth_going and @find_route(has_way_out) is some(step) { return (step, true) }
 
-  (@step_to(if clear_for < @scene.tick { @way_off() } else { end }), false)
+  (if clear_for < @scene.tick { @way_off() } else { end }, false)
 }
 
 // Where a mirror is at the start of a tick.

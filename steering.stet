@@ -91,9 +91,13 @@ export fn steer(
   }
 
   // **Clear.** The verdict is the sweep's, for the very step that's given.
-  claim if result.step is some(step) {
-    result.is_clear
-      == scene_of(unix_seconds, site, mirror, receiver, tick_seconds, tower).is_clear(motors, step)
+  spec scene = scene_of(unix_seconds, site, mirror, receiver, tick_seconds, tower)
+  claim if result.step is some(step) { result.is_clear == scene.is_clear(motors, step) }
+
+  // **No crossing.** A mirror only heads for its goal by a clear step, and it's only given a step
+  // that isn't clear if resting wouldn't be either.
+  claim if result.step is not none and not result.is_clear {
+    result.state != :turning and not scene.is_clear(motors, motors.angles)
   }
 
   claim terminates
@@ -109,18 +113,24 @@ export fn steer(
   if reason is some(why) and why.is_bad_input() { return refusal }
   end = goal else return refusal
 
-  scene = scene_of(unix_seconds, site, mirror, receiver, tick_seconds, tower)
-  target = if reason is none { optics.between(mirror, receiver) } else { none }
-  (step, has_way) = Planner { scene, limits, motors, goal: end, target }.next_step()
-  state: State = if step == end {
+  planner = Planner {
+    scene: scene_of(unix_seconds, site, mirror, receiver, tick_seconds, tower),
+    limits,
+    motors,
+    goal: end,
+    target: if reason is none { optics.between(mirror, receiver) } else { none },
+  }
+
+  step = planner.next_step()
+  state: State = if step.end == end {
     if reason is none { :on_target } else { :parked }
-  } else if has_way {
+  } else if step.has_way {
     :turning
   } else {
     :held
   }
 
-  Steering { state, step, goal, reason, is_clear: scene.is_clear(motors, step) }
+  Steering { state, step: step.end, goal, reason, is_clear: step.is_clear }
 }
 
 // Returns aiming's command, unless one of steering's own reasons to park ranks before it.
