@@ -1,9 +1,11 @@
-// Chooses a mirror's next step toward its goal. Every step should leave the mirror a way out, which
-// is one move to a pose where it could rest, with its beam off the tower for the next half hour.
+// Chooses a mirror's next step toward its goal. It only takes one that leaves it a way out.
+
+part escape
 
 import ./heliostat
-import ./mount { Limits, Motors, Pose, Travel }
+import ./mount { Limits, Motors, Pose }
 import ./optics { Direction }
+import ./stops { stop, stop_count }
 import ./sun
 import ./sweep { Budget, Move, Scene }
 
@@ -16,9 +18,6 @@ pub data Planner {
   target: Direction?,
 }
 
-// How many seconds a way out has to last.
-const foresight = 1800.0
-
 // The room that a plan leaves, in radians. A step needs much less to be called clear, so a way out
 // that was only just good enough in one call is still there in the next.
 const margin = F64(0.02).to_radians()
@@ -26,7 +25,6 @@ const margin = F64(0.02).to_radians()
 // The looks that each search may take.
 const looks_for_goal = 6000
 const looks_for_route = 30_000
-const looks_for_escape = 12_000
 
 // Aiming takes as long as this many looks.
 const goal_cost = 8
@@ -79,8 +77,7 @@ data Route { from: Point, bend: Point, end: Point }
 fn Planner.start(self) -> Point { Point { pose: @motors.angles, time: 0.0 } }
 
 // Returns the first step of the quickest clear way that it finds, which is a move to a stop and
-// then a route. What's left of such a way is one too, so the next call finds it again, or a quicker
-// one.
+// then a route. What's left of such a way is one too, so the next call can carry on with it.
 fn Planner.find_route(self, needs_way_out: Bool) -> Pose? {
   var best: Pose? = none, soonest = F64.infinity(), budget = Budget { looks: looks_for_route }
   for index in 0..stop_count {
@@ -104,14 +101,14 @@ fn Planner.find_route(self, needs_way_out: Bool) -> Pose? {
 // Returns a route to where the goal will be when the route's last tick begins. The present goal
 // wouldn't do: it's just above the tower, so the sun may soon carry its beam onto the tower.
 fn Planner.plan(self, from: Point, finish: Finish, edit budget: Budget) -> Route {
-  _ = budget.spend(goal_cost)
-  var goal_time = from.time, route = @route(from, finish, @goal_at(goal_time) else @goal)
-  for _ in 0..8 {
-    time = route.end.time - @scene.tick
-    if goal_time - @scene.tick <= time <= goal_time or not budget.spend(goal_cost) { break }
+  var route = @route(from, finish, @goal), time = from.time
+  for _ in 0..9 {
+    if not budget.spend(goal_cost) { break }
 
-    goal = @goal_at(time) else break
-    (route, goal_time) = (@route(from, finish, goal), time)
+    route = @route(from, finish, @goal_at(time) else break)
+    last_tick = route.end.time - @scene.tick
+    if time - @scene.tick <= last_tick <= time { break }
+    time = last_tick
   }
 
   route
@@ -137,13 +134,8 @@ fn Planner.can_follow_goal(self, time: F64, edit budget: Budget) -> Bool {
 // Returns where a moving goal will be, or none if the mirror is to park now or then.
 fn Planner.goal_at(self, time: F64) -> Pose? {
   target = try @target
-  heliostat.tracking_pose(
-    sun.position_at(@scene.now + time, @scene.site),
-    target,
-    @limits,
-  ) catch _ {
-    return none
-  }
+  position = sun.position_at(@scene.now + time, @scene.site)
+  heliostat.tracking_pose(position, target, @limits) catch _ { return none }
 }
 
 // A mirror only gets a new step at each tick, so a leg takes a whole number of them.
@@ -166,103 +158,4 @@ fn Planner.step_to(self, end: Pose) -> Pose { @motors.run(end, @scene.tick) }
 
 fn Planner.move(self, from: Pose, end: Pose, start: F64) -> Move {
   Move { motors: Motors { ..@motors, angles: from }, end, start }
-}
-
-fn Planner.leaves_way_out(self, step: Pose, edit budget: Budget) -> Bool {
-  (start, until) = (@scene.tick, @scene.tick + foresight)
-
-  // A long move upward is the likeliest to do, and those come last.
-  for index in reverse 0..stop_count {
-    end = stop(step, @limits, index) else continue
-    if @scene.clear_until(@move(step, end, start), start, until, margin, edit budget) >= until {
-      return true
-    }
-  }
-
-  false
-}
-
-// Returns the shortest way out, or else the move that stays clear for longest, and for how long.
-fn Planner.escape(self) -> (Pose, F64) {
-  var best = @motors.angles, longest = 0.0
-  for room in [margin, sweep.min_room] {
-    var budget = Budget { looks: looks_for_escape }
-    for index in 0..stop_count {
-      end = stop(@motors.angles, @limits, index) else continue
-      time = @scene.clear_until(@move(@motors.angles, end, 0.0), 0.0, foresight, room, edit budget)
-      if time >= foresight { return (end, time) }
-      if time > longest { (best, longest) = (end, time) }
-    }
-  }
-
-  (best, longest)
-}
-
-// Returns the move that gets a beam off the tower soonest, for a mirror that has no clear step.
-fn Planner.way_off(self) -> Pose {
-  var best = @motors.angles, soonest = foresight, budget = Budget { looks: looks_for_escape }
-  for index in reverse 0..stop_count {
-    end = stop(@motors.angles, @limits, index) else continue
-    time = @time_off(@move(@motors.angles, end, 0.0), soonest, edit budget) else continue
-    (best, soonest) = (end, time)
-  }
-
-  best
-}
-
-// Returns about when a move gets the beam off the tower for the next two ticks, if that's by
-// `limit`.
-fn Planner.time_off(self, move: Move, limit: F64, edit budget: Budget) -> F64? {
-  var time = 0.0
-  while time <= limit and budget.spend(1) {
-    decreases budget.looks
-
-    enough = time + 2.0 * @scene.tick
-    lit = @scene.clear_until(move, time, enough, sweep.min_room, edit budget)
-    if lit >= enough { return time }
-    time = 1.25 * lit + 0.05
-  }
-
-  none
-}
-
-// The poses that a move may end at, nearest first. There's the present one, then some that turn one
-// motor by ever more, and last the four corners of travel.
-const rank_count = 14
-const stop_count = 1 + 4 * rank_count + 4
-
-fn stop(from: Pose, limits: Limits, index: Int) -> Pose? {
-  proved require 0 <= index < stop_count
-
-  if index == 0 { return from }
-  (rank, side) = ((index - 1) / 4, (index - 1) % 4)
-  sign = if side % 2 == 0 { 1.0 } else { -1.0 }
-  if rank == rank_count {
-    elevation = if side < 2 { limits.elevation.min } else { limits.elevation.max }
-    Pose { azimuth: end_of(limits.azimuth, sign), elevation }
-  } else if side < 2 {
-    Pose { ..from, elevation: try mark(from.elevation, limits.elevation, sign, rank) }
-  } else {
-    Pose { ..from, azimuth: try mark(from.azimuth, limits.azimuth, sign, rank) }
-  }
-}
-
-fn end_of(travel: Travel, sign: F64) -> F64 {
-  if sign > 0.0 { travel.max } else { travel.min }
-}
-
-// Returns an angle to one side, about twice as far for each rank, and at last the end of travel.
-// The library remembers no plan, so the next call has to find the same one again. That's why these
-// are round numbers: an angle that's on offer stays so, at some rank, all the way there.
-fn mark(from: F64, travel: Travel, sign: F64, rank: Int) -> F64? {
-  proved require 0 <= rank < rank_count
-
-  end = end_of(travel, sign)
-  if rank == rank_count - 1 {
-    return if end == from { none } else { end }
-  }
-
-  (spacing, count) = if rank == 0 { (0.125, 1.0) } else { (F64(1 << rank) / 16.0, 2.0) }
-  angle = sign * spacing * ((sign * from / spacing).floor() + count)
-  if travel.min < angle < travel.max { angle } else { none }
 }
