@@ -24,6 +24,8 @@ fn Planner.leaves_way_out(self, step: Pose, edit budget: Budget) -> Bool {
 
 // Returns the shortest way out, or else the move that stays clear for longest, and for how long.
 fn Planner.escape(self) -> (Pose, F64) {
+  claim if @is_valid() { is_reachable(result.0, @limits) }
+
   var best = @motors.angles, longest = 0.0
   for room in [margin, sweep.min_room] {
     var budget = Budget { looks: looks_for_escape }
@@ -40,6 +42,8 @@ fn Planner.escape(self) -> (Pose, F64) {
 
 // Returns the move that gets a beam off the tower soonest, for a mirror that has no clear step.
 fn Planner.way_off(self) -> Pose {
+  claim if @is_valid() { is_reachable(result, @limits) }
+
   var best = @motors.angles, soonest = foresight, budget = Budget { looks: looks_for_escape }
   for index in reverse 0..stop_count {
     end = stop(@motors.angles, @limits, index) else continue

@@ -5,6 +5,7 @@ part escape
 import ./heliostat
 import ./mount { Limits, Motors, Pose }
 import ./optics { Direction }
+import ./rules { is_reachable }
 import ./stops { stop, stop_count }
 import ./sun
 import ./sweep { Budget, Move, Scene }
@@ -16,6 +17,13 @@ pub data Planner {
   goal: Pose,
   // The way to the receiver, if the goal is to light it. Such a goal moves with the sun.
   target: Direction?,
+}
+
+pub spec fn Planner.is_valid(self) -> Bool {
+  rules.are_good_limits(@limits)
+    and @motors.is_valid(@limits)
+    and 1.0 <= @scene.tick <= 60.0
+    and is_reachable(@goal, @limits)
 }
 
 // The room that a plan leaves, in radians. A step needs much less to be called clear, so a way out
@@ -34,6 +42,10 @@ pub data Step { end: Pose, has_way: Bool, is_clear: Bool }
 
 // The searches only propose a step. It's judged here, whatever they think of it.
 pub fn Planner.next_step(self) -> Step {
+  claim if @is_valid() {
+    is_reachable(result.end, @limits) and rules.is_within_speed(result.end, @motors, @scene.tick)
+  }
+
   (toward, has_way) = @propose()
   end = @step_to(toward)
   if @scene.is_clear(@motors, end) { return Step { end, has_way, is_clear: true } }
@@ -44,6 +56,8 @@ pub fn Planner.next_step(self) -> Step {
 
 // Returns a pose to drive toward, and whether that's on a clear way to the goal.
 fn Planner.propose(self) -> (Pose, Bool) {
+  claim if @is_valid() { is_reachable(result.0, @limits) }
+
   // On most calls the mirror can be at its goal, or can drive straight there.
   var budget = Budget { looks: looks_for_goal }
   can_arrive = @step_to(@goal) == @goal and @scene.is_clear(@motors, @goal)
@@ -52,7 +66,7 @@ fn Planner.propose(self) -> (Pose, Bool) {
   straight = @plan(@start(), :straight, edit budget)
   is_worth_going = @can_follow_goal(straight.end.time, edit budget)
   if is_worth_going and @is_route_clear(straight, edit budget) {
-    step = @step_to(straight.end.pose)
+    step = @step_to(straight.bend.pose)
     if @leaves_way_out(step, edit budget) { return (step, true) }
   }
 
@@ -79,6 +93,8 @@ fn Planner.start(self) -> Point { Point { pose: @motors.angles, time: 0.0 } }
 // Returns the first step of the quickest clear way that it finds, which is a move to a stop and
 // then a route. What's left of such a way is one too, so the next call can carry on with it.
 fn Planner.find_route(self, needs_way_out: Bool) -> Pose? {
+  claim if @is_valid() and result is some(step) { is_reachable(step, @limits) }
+
   var best: Pose? = none, soonest = F64.infinity(), budget = Budget { looks: looks_for_route }
   for index in 0..stop_count {
     end = stop(@motors.angles, @limits, index) else continue
@@ -101,6 +117,10 @@ fn Planner.find_route(self, needs_way_out: Bool) -> Pose? {
 // Returns a route to where the goal will be when the route's last tick begins. The present goal
 // wouldn't do: it's just above the tower, so the sun may soon carry its beam onto the tower.
 fn Planner.plan(self, from: Point, finish: Finish, edit budget: Budget) -> Route {
+  claim if @is_valid() and is_reachable(from.pose, @limits) {
+    is_reachable(result.bend.pose, @limits)
+  }
+
   var route = @route(from, finish, @goal), time = from.time
   for _ in 0..9 {
     if not budget.spend(goal_cost) { break }
@@ -133,6 +153,8 @@ fn Planner.can_follow_goal(self, time: F64, edit budget: Budget) -> Bool {
 
 // Returns where a moving goal will be, or none if the mirror is to park now or then.
 fn Planner.goal_at(self, time: F64) -> Pose? {
+  claim if result is some(pose) { is_reachable(pose, @limits) }
+
   target = try @target
   position = sun.position_at(@scene.now + time, @scene.site)
   heliostat.tracking_pose(position, target, @limits) catch _ { return none }
@@ -154,7 +176,13 @@ fn Planner.is_leg_clear(self, from: Point, to: Point, edit budget: Budget) -> Bo
   @scene.clear_until(move, from.time, to.time, margin, edit budget) >= to.time
 }
 
-fn Planner.step_to(self, end: Pose) -> Pose { @motors.run(end, @scene.tick) }
+fn Planner.step_to(self, end: Pose) -> Pose {
+  claim if @is_valid() and is_reachable(end, @limits) {
+    is_reachable(result, @limits) and rules.is_within_speed(result, @motors, @scene.tick)
+  }
+
+  @motors.run(end, @scene.tick)
+}
 
 fn Planner.move(self, from: Pose, end: Pose, start: F64) -> Move {
   Move { motors: Motors { ..@motors, angles: from }, end, start }

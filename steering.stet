@@ -81,7 +81,7 @@ export fn steer(
     line = rules.line(mirror, receiver)
     result.goal is some(goal)
       and is_reachable(goal, limits)
-      and (parking.is_best(goal, true, limits, light, line)
+      and (parking.is_clear(goal, light, line) and parking.is_best(goal, true, limits, light, line)
         or parking.is_best(goal, false, limits, light, line))
   } else {
     match aimed {

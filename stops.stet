@@ -2,6 +2,7 @@
 // turn one motor by ever more, and last the four corners of travel.
 
 import ./mount { Limits, Pose, Travel }
+import ./rules { is_reachable }
 
 const rank_count = 14
 pub const stop_count = 1 + 4 * rank_count + 4
@@ -9,6 +10,7 @@ pub const stop_count = 1 + 4 * rank_count + 4
 // Returns none for one that's past a limit.
 pub fn stop(from: Pose, limits: Limits, index: Int) -> Pose? {
   proved require 0 <= index < stop_count
+  claim if is_reachable(from, limits) and result is some(pose) { is_reachable(pose, limits) }
 
   if index == 0 { return from }
   (rank, side) = ((index - 1) / 4, (index - 1) % 4)
