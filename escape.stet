@@ -44,11 +44,17 @@ fn Planner.escape(self) -> (Pose, F64) {
 fn Planner.way_off(self) -> Pose {
   claim if @is_valid() { is_reachable(result, @limits) }
 
-  var best = @motors.angles, soonest = foresight, budget = Budget { looks: looks_for_escape }
+  var best = @motors.angles, least = F64.infinity(), budget = Budget { looks: looks_for_escape }
   for index in reverse 0..stop_count {
     end = stop(@motors.angles, @limits, index) else continue
-    time = @time_off(@move(@motors.angles, end, 0.0), soonest, edit budget) else continue
-    (best, soonest) = (end, time)
+    move = @move(@motors.angles, end, 0.0)
+    time = @time_off(move, min(least, foresight), edit budget) else continue
+
+    // If the tower would catch the beam again, a somewhat slower move is better.
+    until = time + foresight
+    lasts = @scene.clear_until(move, time, until, sweep.min_room, edit budget) >= until
+    cost = if lasts { time } else { 2.0 * time + 5.0 }
+    if cost <= least { (best, least) = (end, cost) }
   }
 
   best

@@ -212,3 +212,10 @@ test "a mirror that has to unwind sets off at once, and passes below the tower" 
   expect 20 * 60 < answers.count(answer => answer.state == :turning) * rig.tick < 26 * 60
   expect answers.last()?.state == :on_target
 }
+
+// The tower's near edge is a little closer, but the sun is carrying it toward the end of travel.
+test "a beam doesn't get off the tower into a trap, if the other side is nearly as close" {
+  var rig = fenced_in(180.05)
+  rig.limits.azimuth.max = 181.0
+  expect rig.run(600)[2..].all(answer => answer.is_clear)
+}
