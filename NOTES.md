@@ -42,13 +42,16 @@
   comes nearest to being clear is given, and a tie goes to the earlier one, so that the motors rest.
 - With a bad time or site, the pose that's nearest to clear is the one that faces the tower least
   squarely, since that can put the least light on it. That may stand the mirror upright.
-- A parked beam counts until the sun is 3° below the horizon, or 1° behind the mirror, since the
-  sun's edge can light a mirror that its middle doesn't.
+- In choosing a parking pose, a beam counts until the sun is 3° below the horizon, or 1° behind the
+  mirror, since the sun's edge can light a mirror that its middle doesn't.
 - With `bad_position` the tower can't be located, so the usual pose is given and never called clear.
 - A tower's top may be level with its foot or with the receiver. A line or a beam that only touches
   the tower meets it, so a top that's level with the receiver is always in the way.
 - A step that ends at the goal is on target or parked, even if it isn't clear.
-- A mirror whose beam is on the tower has no clear way to its goal, so it's held while it gets off.
+- A turning mirror heads for where its target will be when it arrives, but for its present parking
+  pose.
+- A target whose beam comes within 0.02° of the tower may count as having no clear way to it.
+- A mirror that has no way out still goes to its goal, if it can do so by clear steps.
 - A tick that runs past the end of 2099 is judged by the same sun, carried on.
 - `TOWER LIT` only replaces the demo's status. The tick still counts toward the mirror's hours on
   target, its worst miss and its time not clear.

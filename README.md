@@ -2,7 +2,8 @@
 
 Aiming math for the mirrors of a solar tower plant, as a library for C firmware. It finds the sun
 from the time and the place, and answers with two motor angles, or with an instruction to park and
-the reason. It keeps no state, and needs no heap, clock or math library.
+the reason. It can also steer the motors there, a tick at a time, with the beam kept off the tower.
+It keeps no state, and needs no heap, clock or math library.
 
 ## Run the demo
 
@@ -12,21 +13,27 @@ cc -O2 -Idist/c hosts/c/demo.c hosts/c/controller.c dist/c/heliostat_rt.c dist/c
   -lm -o dist/demo
 dist/demo                           # Midsummer in Nevada
 dist/demo -22.77 -69.48 2027-12-21  # Any latitude and longitude, and a day in 2020 to 2099
+dist/demo --straight 38.24 -117.36 2027-10-17  # Drives straight to each pose, and lights the tower
 ```
 
-It runs four mirrors from dawn to dusk. It prints their angles at each hour and each change, and
-then each mirror's hours on target, worst miss, unsafe parking and seconds on the tower.
-hosts/c/controller.c is the firmware with its simulated motors, and test/hosts.sh builds and runs
-the C tests.
+It steers four mirrors from dawn to dusk, with motors that run at 0.25° a second and a tick of 5 s.
+It prints their angles at each hour and each change, and then each mirror's hours on target, worst
+miss, seconds in ticks that weren't called clear, and seconds on the tower. hosts/c/controller.c is
+the firmware with its simulated motors, and test/hosts.sh builds and runs the C tests.
 
 The demo's tower is a solid cylinder under the receiver, 5 m in radius and 146 m high. At every
 second, whatever a mirror is doing, the middle of its beam is traced from the library's sun and the
-motors' angles at that moment. A tick in which it meets the tower reads `TOWER LIT`. A beam that
-crosses the tower between two seconds isn't seen.
+motors' angles at that moment. A tick in which it meets the tower reads `TOWER LIT`. Steering's own
+verdict covers the instants between.
 
-The demo exits with 1 if a mirror has any second on the tower, a beam on target misses by over 4 m
-or a parked one isn't clear, and with 2 for bad arguments. Its motors drive straight to each pose,
-so many days do light the tower: 238 of them in Nevada in 2027, including 17 October.
+The demo exits with 1 if a mirror has any second on the tower, a tick that isn't called clear, or a
+beam on target that misses by over 4 m, and with 2 for bad arguments. Every day of 2027 exits with 0
+at both sites above, and no mirror has over 8 minutes less on target than with `--straight`. The
+mirrors begin the day lying flat, so under a midnight sun a beam may begin on the tower.
+
+With `--straight` as the first argument, the motors drive straight to each pose that aiming gives.
+That lights the tower on 238 days of 2027 in Nevada. No step is judged then, so "Unsafe parking"
+takes the place of "Not clear", and a beam that crosses the tower between two seconds isn't seen.
 
 ## Call it
 
@@ -61,22 +68,99 @@ from `heliostat_first_time` to `heliostat_last_time`. `heliostat_aim` only start
 
 | Value | Meaning | Range |
 |-|-|-|
-| Time | Seconds since 1970, in UTC | The years 2020 to 2099 for `heliostat_aim`, and 2000 to 2099 for `heliostat_sun_position` |
+| Time | Seconds since 1970, in UTC | The years 2020 to 2099 for `heliostat_aim` and `heliostat_steer`, and 2000 to 2099 for `heliostat_sun_position` |
 | Site | Degrees, with north and east positive | ±90 and ±180 |
 | Position | Meters east, true north and up from the site. A mirror's is its center, where its axes cross | ±100 km |
 | Azimuth | The way the mirror faces, in degrees clockwise from true north. Travel past north is written like -100 to 100 | ±720 |
 | Elevation | 0 faces the horizon and 90 faces up. Past 90, the mirror has tipped over backward | -90 to 180 |
+
+## Steer it
+
+`heliostat_aim` gives poses and not paths, and a motor that drives straight to one can hold a beam
+on the tower for minutes. So call `heliostat_steer` at each tick, with the motors' present angles.
+
+```c
+#include <stdio.h>
+#include "heliostat.h"
+
+int main(void) {
+  heliostat_Site site = {.latitude = 38.24, .longitude = -117.36};
+  heliostat_Position mirror = {.east = 0, .north = 400, .up = 3};
+  heliostat_Position receiver = {.east = 0, .north = 0, .up = 150};
+  heliostat_Limits limits = {.azimuth = {.min = 0, .max = 360}, .elevation = {.min = 5, .max = 90}};
+  heliostat_Tower tower = {.radius = 5, .foot = 0, .top = 146};
+  heliostat_Motors motors = {
+      .angles = {.azimuth = 180, .elevation = 5}, .azimuth_speed = 0.25, .elevation_speed = 0.25};
+
+  int64_t tick = 5;
+  for (int64_t now = 1829418455; now < 1829418455 + 120; now += tick) {
+    heliostat_Steering steering =
+        heliostat_steer(now, &site, &mirror, &receiver, &limits, &motors, tick, &tower);
+    if (!steering.is_clear) puts("Alarm: this mirror may shine on the tower");
+    if (!steering.step.is_some) {
+      printf("Bad input, for reason %d\n", steering.reason.value);
+      break;  // Firmware should drive to steering.goal, if there is one.
+    }
+
+    // Firmware starts both motors at full speed here, and reads their angles a tick later.
+    motors.angles = steering.step.value;
+    printf("%.2f, %.2f%s\n", motors.angles.azimuth, motors.angles.elevation,
+           steering.state == heliostat_State_on_target ? " on target" : "");
+  }
+}
+```
+
+| Input | Range |
+|-|-|
+| Motors | Their angles are within their travel, and each speed is from 0.01° to 10° a second |
+| Tick | 1 to 60 seconds |
+| Tower | A solid upright cylinder under the receiver. Its radius is above 0, and under a quarter of the mirror's distance from its axis. Its foot is within ±100 km, and its top is from the foot to the receiver |
+
+| Answer | Meaning |
+|-|-|
+| `step` | Where to send the motors in this tick. Both have to start at once, run at full speed and stop on arriving. With bad input there's none, the state is `parked`, and nothing is called clear |
+| `goal` | The pose that aiming gives, or the parking pose. With `bad_limits` there's none |
+| `reason` | Why to park, if the goal is to |
+| `state` | `on_target` or `parked` if the step ends at the goal. Otherwise `turning`, or `held` if no clear way there was found |
+| `is_clear` | The middle of the beam misses the tower at every instant of the tick. A step that stays 0.1° from it is always called clear, and most that are nearer are too |
+
+There's a beam while the library's sun is above the horizon and in front of the mirror.
+
+- A route goes over, beside or below the tower, whichever is quickest of those that are tried. Each
+  begins with one move, and then runs the motors together or one after the other. So a mirror can
+  be held though a more winding way exists.
+- A mirror keeps a way out, which is one move to a pose where it could rest, clear for the next half
+  hour. It leaves its target early if it would lose that, and a held mirror moves to keep it.
+- A beam that's on the tower takes about the quickest move off it, and the mirror is held until
+  then.
+- A mirror is also held while its beam would drift from the target onto the tower within a tick. A
+  shorter tick helps.
+
+**Pad the tower for the beam's width.** Steering only follows the middle of the beam, and may pass
+within 0.01° of the tower that it's given. Add this to the radius and the top, and take it from the
+foot: half the mirror's diagonal, and for each 100 m to the tower's top, 0.47 m for the sun's width
+and 0.21 m for the error under Accuracy. Add more for the mount's own errors, and for the top of a
+tower that's seen steeply, divide by the cosine of that angle. For a mirror with a 2 m diagonal at
+400 m, that's 3.9 m, and 4.2 m at the top. The top can't pass the receiver, and once it hides the
+receiver's center the mirror parks for `tower_in_the_way`. So if the padding doesn't fit there, stop
+the top lower, and shield the part of the tower that's just under the receiver.
+
+**The slowest call measured took 7.7 ms,** on one core of an Intel Xeon server, and a usual one
+takes under 0.01 ms. test/timing.sh searches for slow calls. Each search has a fixed budget, which
+limits the time for any input. A call's own frames take about 2.5 KB of stack.
 
 ## Parking
 
 | Reason | When |
 |-|-|
 | `bad_limits`, `bad_position`, `bad_site`, `bad_time` | That input is out of range or isn't a number, the limits are backward, or the two positions are the same |
+| `bad_tower`, `bad_motors` | Only from steering. The tower, or the motors' angles, their speeds or the tick, are out of range or not numbers |
 | `sun_down` | The middle of the sun isn't above the horizon |
 | `sun_too_low` | It's under 2° high, where the weather bends its light too much to promise a hit |
 | `grazing_light` | The mirror would be within 1° of edge-on to the sun |
 | `out_of_reach` | The aim is beyond the motors' travel, however slightly |
 | `failed_check` | The library's last check of its own angles failed. No test has ever seen this |
+| `tower_in_the_way` | Only from steering. The line from the mirror to the receiver's center meets the tower |
 
 A mirror parks face up, or as nearly as its limits allow. But a parked mirror still reflects, so if
 that would put its beam within 15° of the tower, it tilts away. If the time or the site is bad, the
@@ -118,22 +202,19 @@ that it's large enough for the rest:
 - An error in a motor or its mount moves the beam by up to twice as much. Calibrate every mount to
   the site's north and vertical, since the local vertical tilts by 0.009° for each kilometer.
 
-The library doesn't know about wind, shadows or the tower's width. The plant has to check that no
-mirror is within four times the tower's radius, since one that is can light it with a beam that's
-called clear. Nor can the library tell that a clock is wrong, if its time is in range.
-
-**It gives poses and not paths,** and the way to each pose is the caller's concern. A motor that
-drives straight there can hold a beam on the tower for minutes. The demo counts that, and doesn't
-prevent it.
+The library doesn't know about wind or shadows, and aiming doesn't know the tower's width. A plant
+that only aims has to check that no mirror is within four times the tower's radius, since one that
+is can light it with a beam that's called clear. Nor can the library tell that a clock is wrong, if
+its time is in range.
 
 ## What's proved, and what isn't
 
-The claims on `aim` are written in the terms of rules.stet, which states the ranges and the geometry
-apart from the code. Two things are beyond all of the proofs: whether the library's sun is where the
-real one is, and whether sines, cosines and arctangents are right. The proofs about the tower take
-as given that angles make directions that are one unit long.
+The claims on `aim` and `steer` are written in the terms of rules.stet, which states the ranges and
+the geometry apart from the code. Two things are beyond all of the proofs: whether the library's sun
+is where the real one is, and whether sines, cosines and arctangents are right. The proofs about the
+tower take as given that angles make directions that are one unit long.
 
-**Proved, for every input:**
+**Proved of aiming, for every input:**
 - No answer, to track or to park, is outside the motors' limits. There's a pose whenever they're
   valid.
 - Input is refused exactly when it's outside the ranges above, or the two positions are under 1 mm
@@ -155,6 +236,16 @@ as given that angles make directions that are one unit long.
   those poses does.
 - Every call ends, and none panics. C has to pass valid pointers.
 
+**Proved of steering, for every input:**
+- No step is past a motor's travel, or beyond its speed.
+- It says on target only at the angles that aiming gives. A step is on target or parked exactly when
+  it ends at the goal.
+- There's a step exactly when all of the input is in range. Otherwise the state is parked, and
+  nothing is called clear.
+- The first reason to park in the table's order is given. The goal is aiming's pose, or for one of
+  steering's own reasons, the parking pose by the rules above.
+- Every call ends, and none panics.
+
 **Checked on every call,** with a proof that the check is never skipped, and of what passing means:
 - Before a mirror is told to track, a ray from the library's sun is traced off the final motor
   angles. It has to be within 2 mm for each kilometer of the receiver's center.
@@ -164,7 +255,19 @@ as given that angles make directions that are one unit long.
   library's sun, which is taken to give no beam once it's over 3° below the horizon or 1° behind the
   mirror.
 
+**Checked on every step,** with a proof that the check is never skipped, but not of what it means:
+- A step's beam is followed through its tick, and `is_clear` is that check's verdict on the very
+  step that's given. A mirror is only `turning` on a step that passes, and only gets one that fails
+  if resting would fail too.
+
 **Only tested:**
+- That a step which passes that check misses the tower at every instant, and that one which stays
+  0.1° away passes. A separate ray tracer tries thousands of steps that graze random towers.
+- That `tower_in_the_way`'s formula finds when the line meets the tower.
+- That steering finds a way, avoids traps and gets off the tower promptly. slow/year.sh runs the
+  demo on every day of 2027 at both sites. With slow motors or tight travel, a mirror that starts in
+  a trap may not get out.
+- That no call takes over 20 ms.
 - Where the sun is, by day and by night, and turning directions into angles and back. A separate ray
   tracer and the reference sun try them on tens of thousands of random plants, in both hemispheres
   and every month.
@@ -176,6 +279,7 @@ as given that angles make directions that are one unit long.
 - That a motor with a turn and a half of travel doesn't unwind within a quarter turn of the
   receiver's bearing. Further round, it unwinds at the end of its travel or half a turn from that
   bearing, whichever comes first.
-- The C controller and the demo, on a 64-bit Linux computer and not on a real controller. The demo's
-  light on the tower is compared with a separate model, hosts/c/tower_model.c, on over 80 days. Its
-  exit code is also tried with one answer of the day spoiled, by hosts/c/faults.c.
+- The C controller and the demo, on a 64-bit Linux computer and not on a real controller. With
+  `--straight`, the demo's light on the tower is compared with a separate model,
+  hosts/c/tower_model.c, on over 80 days. Its exit code is also tried with spoiled answers, by
+  hosts/c/faults.c.
