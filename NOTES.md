@@ -48,8 +48,8 @@
 - A tower's top may be level with its foot or with the receiver. A line or a beam that only touches
   the tower meets it, so a top that's level with the receiver is always in the way.
 - A step that ends at the goal is on target or parked, even if it isn't clear.
-- A turning mirror heads for where its target will be when it arrives, but for its present parking
-  pose.
+- A turning mirror heads for where its target will be when it arrives. One that's to park heads for
+  the present parking pose.
 - A target whose beam comes within 0.02° of the tower may count as having no clear way to it.
 - A mirror that has no way out still goes to its goal, if it can do so by clear steps.
 - A tick that runs past the end of 2099 is judged by the same sun, carried on.

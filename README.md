@@ -136,8 +136,8 @@ There's a beam while the library's sun is above the horizon and in front of the 
 - A mirror is also held while its beam would drift from the target onto the tower within a tick. A
   shorter tick helps.
 
-**Pad the tower for the beam's width.** Steering only follows the middle of the beam, and may pass
-within 0.01° of the tower that it's given. Add this to the radius and the top, and take it from the
+**Pad the tower for the beam's width.** Steering only follows the middle of the beam, and may let it
+graze the tower that it's given. Add this to the radius and the top, and take it from the
 foot: half the mirror's diagonal, and for each 100 m to the tower's top, 0.47 m for the sun's width
 and 0.21 m for the error under Accuracy. Add more for the mount's own errors, and for the top of a
 tower that's seen steeply, divide by the cosine of that angle. For a mirror with a 2 m diagonal at
