@@ -1,10 +1,13 @@
 # Notes
 
 ## Open questions
-- **Does a beam stop at the receiver?** Steering isn't told the receiver's size, so it traces the
-  beam on past it, as the demo does. From a mirror that looks steeply down on the receiver, that
-  beam goes on to the tower's roof. The line to the receiver is free, so the reason isn't
-  `tower_in_the_way`, but being on target is never clear, and the mirror is held.
+- **What should a motor get if it's too slow to come back within its travel in one tick?** At 0.01°
+  a second and a tick of 5 s, every step from 0.09° past a limit is either past the travel or beyond
+  the speed. Rule 11 outranks the allowance for coasting, so that's still `bad_motors`. It can't
+  happen if the motor runs over 0.1° in a tick.
+- **Should a motor that has coasted be brought back if that lights the tower?** Its beam may be just
+  clear where it stands, but rule 4 forbids a step that stays there. If no clear step is found, it's
+  steered like any beam that's about to meet the tower, and the step isn't called clear.
 
 ## Rules that must always hold
 1. When a mirror is said to be on target, its light lands on the receiver, in either hemisphere and
@@ -24,6 +27,8 @@
 11. No step is past a motor's travel, or beyond its speed.
 12. Steering says on target only at the angles that aiming gives.
 13. Reaching the goal never justifies crossing the tower.
+14. An angle that's more than 0.1° past its motor's travel, rounding aside, never gets a step.
+15. The allowance for coasting changes no answer for motors that are within their travel.
 
 ## Other rules
 - If several reasons to park apply, the first in `Reason`'s order is given, except that `bad_tower`
@@ -47,6 +52,8 @@
 - With `bad_position` the tower can't be located, so the usual pose is given and never called clear.
 - A tower's top may be level with its foot or with the receiver. A line or a beam that only touches
   the tower meets it, so a top that's level with the receiver is always in the way.
+- A motor that has coasted past a limit is steered, and its beam is traced, from the angle that it
+  reads. Where it would otherwise rest, it goes back to that limit, even if the mirror is held.
 - A step that ends at the goal is on target or parked, even if it isn't clear.
 - A turning mirror heads for where its target will be when it arrives. One that's to park heads for
   the present parking pose.
