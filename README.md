@@ -124,7 +124,10 @@ int main(void) {
 | `state` | `on_target` or `parked` if the step ends at the goal. Otherwise `turning`, or `held` if no clear way there was found |
 | `is_clear` | The middle of the beam misses the tower at every instant of the tick. A step that stays 0.1° from it is always called clear, and most that are nearer are too |
 
-There's a beam while the library's sun is above the horizon and in front of the mirror.
+There's a beam while the library's sun is above the horizon and in front of the mirror. It doesn't
+stop at the receiver, since the library doesn't know the receiver's size, and is traced on past it.
+So a mirror that looks steeply down on the receiver may be held, because its beam would go on to the
+tower's roof.
 
 - A route goes over, beside or below the tower, whichever is quickest of those that are tried. Each
   begins with one move, and then runs the motors together or one after the other. So a mirror can

@@ -79,6 +79,18 @@ test "a mirror that can just see over the tower is on target" {
   expect rig.steer().state == :on_target and rig.steer().is_clear
 }
 
+// From 45° above, the beam comes down to the roof 4 m past the receiver, which is inside the rim.
+test "a mirror that looks steeply down on the receiver is held, since its beam goes on past it" {
+  var rig = usual(180.0, 0.0)
+  rig.plant.mirror = Position { east: 0.0, north: 100.0, up: 250.0 }
+  rig.limits.elevation.min = -90.0
+  expect rig.run(120)
+    .all(answer => answer.state == :held and answer.is_clear and answer.reason is none)
+
+  rig.plant.mirror.up = 200.0
+  expect rig.run(120).last()?.state == :on_target
+}
+
 test "bad motors, a bad tower and a bad time each outrank the last, and give no step" {
   var rig = usual(180.0, 24.3)
   match each(0..5) {
