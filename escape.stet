@@ -26,11 +26,11 @@ fn Planner.leaves_way_out(self, step: Pose, edit budget: Budget) -> Bool {
 fn Planner.escape(self) -> (Pose, F64) {
   claim if @is_valid() { is_reachable(result.0, @limits) }
 
-  var best = @motors.angles, longest = 0.0
+  var best = @rest(), longest = 0.0
   for room in [margin, sweep.min_room] {
     var budget = Budget { looks: looks_for_escape }
     for index in 0..stop_count {
-      end = stop(@motors.angles, @limits, index) else continue
+      end = stop(@rest(), @limits, index) else continue
       time = @scene.clear_until(@move(@motors.angles, end, 0.0), 0.0, foresight, room, edit budget)
       if time >= foresight { return (end, time) }
       if time > longest { (best, longest) = (end, time) }
@@ -44,9 +44,9 @@ fn Planner.escape(self) -> (Pose, F64) {
 fn Planner.way_off(self) -> Pose {
   claim if @is_valid() { is_reachable(result, @limits) }
 
-  var best = @motors.angles, least = F64.infinity(), budget = Budget { looks: looks_for_escape }
+  var best = @rest(), least = F64.infinity(), budget = Budget { looks: looks_for_escape }
   for index in reverse 0..stop_count {
-    end = stop(@motors.angles, @limits, index) else continue
+    end = stop(@rest(), @limits, index) else continue
     move = @move(@motors.angles, end, 0.0)
     time = @time_off(move, min(least, foresight), edit budget) else continue
 

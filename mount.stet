@@ -24,6 +24,17 @@ pub fn Pose.normal(self) -> Direction { optics.toward(@azimuth, @elevation) }
 
 fn Travel.has(self, angle: F64) -> Bool { @min <= angle <= @max }
 
+fn Travel.nearest(self, angle: F64) -> F64 {
+  if angle < @min { @min } else if angle > @max { @max } else { angle }
+}
+
+// Returns the pose with any angle that's past a limit brought back to that limit.
+pub fn Limits.nearest(self, pose: Pose) -> Pose {
+  claim if is_reachable(pose, self) { identical(result, pose) }
+
+  Pose { azimuth: @azimuth.nearest(pose.azimuth), elevation: @elevation.nearest(pose.elevation) }
+}
+
 pub fn Travel.middle(self) -> F64 { (@min + @max) / 2.0 }
 
 // Returns the same facing, reached by turning halfway round and tipping over backward.
@@ -77,13 +88,18 @@ fn turn_to(wanted: Pose, limits: Limits, bearing: F64) -> Pose? {
   Pose { ..wanted, azimuth: try best }
 }
 
-// The motors' present angles, which have to be within their travel, and each one's speed, which has
-// to be from 0.01 to 10 degrees a second.
+// The motors' present angles, and each one's speed, which has to be from 0.01 to 10 degrees a
+// second. An angle may be up to 0.1 degrees past its travel, if its motor can be back in one tick.
 pub data Motors { angles: Pose, azimuth_speed: F64, elevation_speed: F64 }
 
-pub fn Motors.is_valid(self, limits: Limits) -> Bool {
-  limits.azimuth.has(@angles.azimuth)
-    and limits.elevation.has(@angles.elevation)
+// How far a motor may coast past a limit as it stops, in degrees.
+const max_coast = 0.1
+
+// A motor that can't be back within a tick has no step that keeps to both its travel and its speed.
+pub fn Motors.is_valid(self, limits: Limits, tick: F64) -> Bool {
+  back = limits.nearest(@angles)
+  (back.azimuth - @angles.azimuth).abs() <= min(max_coast, @azimuth_speed * tick)
+    and (back.elevation - @angles.elevation).abs() <= min(max_coast, @elevation_speed * tick)
     and 0.01 <= @azimuth_speed <= 10.0
     and 0.01 <= @elevation_speed <= 10.0
 }
@@ -98,7 +114,7 @@ pub fn Motors.run(self, end: Pose, seconds: F64) -> Pose {
 }
 
 fn run_motor(from: F64, to: F64, most: F64) -> F64 {
-  claim if from.abs() <= 720.0 and to.abs() <= 720.0 and 0.01 <= most <= 600.0 {
+  claim if from.abs() <= 721.0 and to.abs() <= 720.0 and 0.01 <= most <= 600.0 {
     (result - from).abs() <= most and (from <= result <= to or to <= result <= from)
   }
 

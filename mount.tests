@@ -64,14 +64,14 @@ test "rounding never takes a motor beyond its speed" {
   expect 0.03 - 1e-11 < moved <= 0.03
 }
 
-test "motors are valid within their travel, at 0.01 to 10 degrees a second" {
+test "motors are valid within 0.1° of their travel, at 0.01 to 10 degrees a second" {
   (limits, good) = (turning(0.0, 180.0), each(0.01, 10.0))
-  expect Motors { ..motors, azimuth_speed: good, elevation_speed: good }.is_valid(limits)
+  expect Motors { ..motors, azimuth_speed: good, elevation_speed: good }.is_valid(limits, 5.0)
 
   bad = each(0.0099, 10.01, -1.0, F64.nan())
-  expect not Motors { ..motors, azimuth_speed: bad }.is_valid(limits)
-  expect not Motors { ..motors, elevation_speed: bad }.is_valid(limits)
+  expect not Motors { ..motors, azimuth_speed: bad }.is_valid(limits, 5.0)
+  expect not Motors { ..motors, elevation_speed: bad }.is_valid(limits, 5.0)
 
-  angles = each(pose(180.1, 45.0), pose(90.0, -0.1), pose(F64.nan(), 45.0), pose(90.0, F64.nan()))
-  expect not Motors { ..motors, angles }.is_valid(limits)
+  angles = each(pose(180.11, 45.0), pose(90.0, -0.11), pose(F64.nan(), 45.0), pose(90.0, F64.nan()))
+  expect not Motors { ..motors, angles }.is_valid(limits, 5.0)
 }

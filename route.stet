@@ -21,7 +21,7 @@ pub data Planner {
 
 pub spec fn Planner.is_valid(self) -> Bool {
   rules.are_good_limits(@limits)
-    and @motors.is_valid(@limits)
+    and @motors.is_valid(@limits, @scene.tick)
     and 1.0 <= @scene.tick <= 60.0
     and is_reachable(@goal, @limits)
 }
@@ -50,9 +50,13 @@ pub fn Planner.next_step(self) -> Step {
   end = @step_to(toward)
   if @scene.is_clear(@motors, end) { return Step { end, has_way, is_clear: true } }
 
-  can_rest = @scene.is_clear(@motors, @motors.angles)
-  Step { end: if can_rest { @motors.angles } else { end }, has_way: false, is_clear: can_rest }
+  can_rest = @scene.is_clear(@motors, @rest())
+  Step { end: if can_rest { @rest() } else { end }, has_way: false, is_clear: can_rest }
 }
+
+// Returns the least step there is. Each motor stays put, or goes back to a limit that it has
+// coasted past. Poses to drive to are built on this, but a move always starts from the real angles.
+fn Planner.rest(self) -> Pose { @limits.nearest(@motors.angles) }
 
 // Returns a pose to drive toward, and whether that's on a clear way to the goal.
 fn Planner.propose(self) -> (Pose, Bool) {
@@ -97,7 +101,7 @@ fn Planner.find_route(self, needs_way_out: Bool) -> Pose? {
 
   var best: Pose? = none, soonest = F64.infinity(), budget = Budget { looks: looks_for_route }
   for index in 0..stop_count {
-    end = stop(@motors.angles, @limits, index) else continue
+    end = stop(@rest(), @limits, index) else continue
     corner = if index == 0 { @start() } else { @leg(@start(), end) }
     if corner.time >= soonest or not @is_leg_clear(@start(), corner, edit budget) { continue }
 
@@ -117,7 +121,7 @@ fn Planner.find_route(self, needs_way_out: Bool) -> Pose? {
 // Returns a route to where the goal will be when the route's last tick begins. The present goal
 // wouldn't do: it's just above the tower, so the sun may soon carry its beam onto the tower.
 fn Planner.plan(self, from: Point, finish: Finish, edit budget: Budget) -> Route {
-  claim if @is_valid() and is_reachable(from.pose, @limits) {
+  claim if @is_valid() and is_reachable(@limits.nearest(from.pose), @limits) {
     is_reachable(result.bend.pose, @limits)
   }
 
@@ -135,10 +139,11 @@ fn Planner.plan(self, from: Point, finish: Finish, edit budget: Budget) -> Route
 }
 
 fn Planner.route(self, from: Point, finish: Finish, goal: Pose) -> Route {
+  rest = @limits.nearest(from.pose)
   bend = @leg(from, match finish {
     :straight => goal
-    :turn_first => Pose { ..from.pose, azimuth: goal.azimuth }
-    :tilt_first => Pose { ..from.pose, elevation: goal.elevation }
+    :turn_first => Pose { ..rest, azimuth: goal.azimuth }
+    :tilt_first => Pose { ..rest, elevation: goal.elevation }
   })
 
   Route { from, bend, end: if finish is :straight { bend } else { @leg(bend, goal) } }
@@ -181,7 +186,8 @@ fn Planner.step_to(self, end: Pose) -> Pose {
     is_reachable(result, @limits) and rules.is_within_speed(result, @motors, @scene.tick)
   }
 
-  @motors.run(end, @scene.tick)
+  // A motor that only just gets back to its limit may be left outside it by rounding.
+  @limits.nearest(@motors.run(end, @scene.tick))
 }
 
 fn Planner.move(self, from: Pose, end: Pose, start: F64) -> Move {

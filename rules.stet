@@ -5,7 +5,7 @@
 import vectors { Vec3, vec3 }
 import ./cylinder { Tower }
 import ./heliostat { Reason }
-import ./mount { Limits, Motors, Pose }
+import ./mount { Limits, Motors, Pose, Travel }
 import ./optics { Direction, Position }
 import ./parking { Light }
 import ./sun { Site, SunPosition }
@@ -274,8 +274,34 @@ pub spec fn hides_receiver(tower: Tower, mirror: Position, receiver: Position) -
   at_wall <= tower.top or receiver.up <= tower.top
 }
 
+// The angle is within its travel, or no more than `most` past one end of it.
+pub spec fn is_near_travel(angle: F64, travel: Travel, most: F64) -> Bool {
+  travel.min - angle <= most and angle - travel.max <= most
+}
+
+// Each motor stays where it is, or goes back to the limit that it's past.
+pub spec fn resting_pose(motors: Motors, limits: Limits) -> Pose {
+  Pose {
+    azimuth: resting_angle(motors.angles.azimuth, limits.azimuth),
+    elevation: resting_angle(motors.angles.elevation, limits.elevation),
+  }
+}
+
+spec fn resting_angle(angle: F64, travel: Travel) -> F64 {
+  if travel.min <= angle <= travel.max {
+    angle
+  } else if angle > travel.max {
+    travel.max
+  } else {
+    travel.min
+  }
+}
+
+// A motor may have coasted 0.1° past its travel, if it can be back within the tick.
 pub spec fn are_good_motors(motors: Motors, tick_seconds: Int, limits: Limits) -> Bool {
-  is_reachable(motors.angles, limits)
+  is_near_travel(motors.angles.azimuth, limits.azimuth, 0.1)
+    and is_near_travel(motors.angles.elevation, limits.elevation, 0.1)
+    and is_within_speed(resting_pose(motors, limits), motors, F64(tick_seconds))
     and 0.01 <= motors.azimuth_speed <= 10.0
     and 0.01 <= motors.elevation_speed <= 10.0
     and 1 <= tick_seconds <= 60

@@ -95,9 +95,9 @@ export fn steer(
   claim if result.step is some(step) { result.is_clear == scene.is_clear(motors, step) }
 
   // **No crossing.** A mirror only heads for its goal by a clear step, and it's only given a step
-  // that isn't clear if resting wouldn't be either.
+  // that isn't clear if resting wouldn't be either. A motor that has coasted rests at its limit.
   claim if result.step is not none and not result.is_clear {
-    result.state != :turning and not scene.is_clear(motors, motors.angles)
+    result.state != :turning and not scene.is_clear(motors, rules.resting_pose(motors, limits))
   }
 
   claim terminates
@@ -149,7 +149,7 @@ fn command_for(
 
   reason: Reason = if not tower.is_valid(mirror, receiver) {
     :bad_tower
-  } else if not (motors.is_valid(limits) and 1 <= tick_seconds <= 60) {
+  } else if not (1 <= tick_seconds <= 60 and motors.is_valid(limits, F64(tick_seconds))) {
     :bad_motors
   } else if aimed is :track(_) and tower.is_in_the_way(mirror, receiver) {
     :tower_in_the_way

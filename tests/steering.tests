@@ -231,3 +231,74 @@ test "a beam doesn't get off the tower into a trap, if the other side is nearly 
   rig.limits.azimuth.max = 181.0
   expect rig.run(600)[2..].all(answer => answer.is_clear)
 }
+
+const night = 1_829_461_655
+
+fn parked_at(goal: Pose, reason: Reason) -> Steering {
+  Steering { state: :parked, step: goal, goal, reason, is_clear: true }
+}
+
+test "a parked motor that has coasted past its limit is brought back to it" {
+  expect Rig { ..usual(180.0, 90.02), time: night }.steer()
+    == parked_at(pose(180.0, 90.0), :sun_down)
+}
+
+test "a mirror goes to work though one motor or both have coasted" {
+  (azimuth, elevation, seconds) = each((180.0, 90.09, 300), (360.09, 90.05, 780))
+  var rig = usual(azimuth, elevation)
+  answers = rig.run(seconds)
+  expect answers[0].state == :turning and answers[0].reason is none
+  expect answers.all(answer => answer.is_clear) and answers.last()?.state == :on_target
+}
+
+test "a motor whose limits are equal may coast to either side" {
+  var rig = fenced_in(194.0)
+  rig.motors.angles.elevation = each(20.03, 19.97)
+  expect rig.steer() == parked_at(pose(195.0, 20.0), :out_of_reach)
+}
+
+test "a motor may coast past the edge of the allowed range, but a limit may not be there" {
+  var rig = Rig { ..usual(720.05, 90.0), time: night }
+  rig.limits.azimuth = Travel { min: 720.0, max: 720.0 }
+  expect rig.steer() == parked_at(pose(720.0, 90.0), :sun_down)
+
+  rig.limits.azimuth.max = 720.05
+  expect rig.steer() == refusal(:bad_limits, none)
+}
+
+test "an angle that's over 0.1° past its travel, or isn't a number, gets no step" {
+  (azimuth, elevation) = each(
+    (180.0, 90.11),
+    (180.0, 4.89),
+    (-0.11, 90.0),
+    (360.11, 90.0),
+    (180.0, F64.nan()),
+    (F64.infinity(), 90.0),
+  )
+  expect usual(azimuth, elevation).steer() == refusal(:bad_motors, pose(180.0, 90.0))
+}
+
+test "coasting doesn't excuse other bad input" {
+  var rig = usual(180.0, 90.02)
+  expect Rig { ..rig, tick: 61 }.steer() == refusal(:bad_motors, pose(180.0, 90.0))
+
+  rig.plant.tower.radius = 101.0
+  expect rig.steer() == refusal(:bad_tower, pose(180.0, 90.0))
+}
+
+test "a motor that has coasted gets no step if it can't be back within the tick" {
+  var rig = each(usual(180.0, 90.085), usual(-0.085, 90.0))
+  rig.motors = Motors { ..rig.motors, azimuth_speed: 0.01, elevation_speed: 0.01 }
+  expect Rig { ..rig, tick: 8 }.steer() == refusal(:bad_motors, pose(180.0, 90.0))
+
+  rig.tick = 9
+  expect rig.advance(100).state == :turning
+}
+
+// In floating point, 0.07 - 0.05 is just over 0.02.
+test "rounding doesn't leave a motor outside a limit that it only just gets back to" {
+  var rig = usual(0.07, 90.0)
+  rig.limits.azimuth = Travel { min: -360.0, max: 0.02 }
+  rig.motors.azimuth_speed = 0.01
+  expect rig.advance(100).step?.azimuth == 0.02
+}
