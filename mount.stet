@@ -31,6 +31,7 @@ fn Travel.nearest(self, angle: F64) -> F64 {
 // Returns the pose with any angle that's past a limit brought back to that limit.
 pub fn Limits.nearest(self, pose: Pose) -> Pose {
   claim if is_reachable(pose, self) { identical(result, pose) }
+  claim if rules.are_good_limits(self) { identical(result, rules.resting_pose(pose, self)) }
 
   Pose { azimuth: @azimuth.nearest(pose.azimuth), elevation: @elevation.nearest(pose.elevation) }
 }
@@ -95,11 +96,26 @@ pub data Motors { angles: Pose, azimuth_speed: F64, elevation_speed: F64 }
 // How far a motor may coast past a limit as it stops, in degrees.
 const max_coast = 0.1
 
-// A motor that can't be back within a tick has no step that keeps to both its travel and its speed.
+// Returns whether a motor that runs `most` degrees in a tick can be steered from this angle. One
+// that can't be back in that time has no step that keeps to both its travel and its speed.
+fn Travel.allows(self, angle: F64, most: F64) -> Bool {
+  claim if -720.0 <= @min <= @max <= 720.0 {
+    result
+      == (rules.is_near_travel(angle, self, 0.1)
+        and (rules.resting_angle(angle, self) - angle).abs() <= most)
+  }
+
+  past = (@nearest(angle) - angle).abs()
+  past <= max_coast and past <= most
+}
+
 pub fn Motors.is_valid(self, limits: Limits, tick: F64) -> Bool {
-  back = limits.nearest(@angles)
-  (back.azimuth - @angles.azimuth).abs() <= min(max_coast, @azimuth_speed * tick)
-    and (back.elevation - @angles.elevation).abs() <= min(max_coast, @elevation_speed * tick)
+  claim if rules.are_good_limits(limits) and 1.0 <= tick <= 60.0 {
+    result == rules.are_good_motors(self, tick, limits)
+  }
+
+  limits.azimuth.allows(@angles.azimuth, @azimuth_speed * tick)
+    and limits.elevation.allows(@angles.elevation, @elevation_speed * tick)
     and 0.01 <= @azimuth_speed <= 10.0
     and 0.01 <= @elevation_speed <= 10.0
 }

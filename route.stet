@@ -186,6 +186,10 @@ fn Planner.step_to(self, end: Pose) -> Pose {
     is_reachable(result, @limits) and rules.is_within_speed(result, @motors, @scene.tick)
   }
 
+  claim if @is_valid() and is_reachable(end, @limits) and is_reachable(@motors.angles, @limits) {
+    identical(result, @motors.run(end, @scene.tick))
+  }
+
   // A motor that only just gets back to its limit may be left outside it by rounding.
   @limits.nearest(@motors.run(end, @scene.tick))
 }

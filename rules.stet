@@ -276,35 +276,28 @@ pub spec fn hides_receiver(tower: Tower, mirror: Position, receiver: Position) -
 
 // The angle is within its travel, or no more than `most` past one end of it.
 pub spec fn is_near_travel(angle: F64, travel: Travel, most: F64) -> Bool {
-  travel.min - angle <= most and angle - travel.max <= most
+  travel.min - angle <= most and travel.max - angle >= -most
 }
 
 // Each motor stays where it is, or goes back to the limit that it's past.
-pub spec fn resting_pose(motors: Motors, limits: Limits) -> Pose {
+pub spec fn resting_pose(angles: Pose, limits: Limits) -> Pose {
   Pose {
-    azimuth: resting_angle(motors.angles.azimuth, limits.azimuth),
-    elevation: resting_angle(motors.angles.elevation, limits.elevation),
+    azimuth: resting_angle(angles.azimuth, limits.azimuth),
+    elevation: resting_angle(angles.elevation, limits.elevation),
   }
 }
 
-spec fn resting_angle(angle: F64, travel: Travel) -> F64 {
-  if travel.min <= angle <= travel.max {
-    angle
-  } else if angle > travel.max {
-    travel.max
-  } else {
-    travel.min
-  }
+pub spec fn resting_angle(angle: F64, travel: Travel) -> F64 {
+  if angle > travel.max { travel.max } else if angle < travel.min { travel.min } else { angle }
 }
 
 // A motor may have coasted 0.1° past its travel, if it can be back within the tick.
-pub spec fn are_good_motors(motors: Motors, tick_seconds: Int, limits: Limits) -> Bool {
+pub spec fn are_good_motors(motors: Motors, seconds: F64, limits: Limits) -> Bool {
   is_near_travel(motors.angles.azimuth, limits.azimuth, 0.1)
     and is_near_travel(motors.angles.elevation, limits.elevation, 0.1)
-    and is_within_speed(resting_pose(motors, limits), motors, F64(tick_seconds))
+    and is_within_speed(resting_pose(motors.angles, limits), motors, seconds)
     and 0.01 <= motors.azimuth_speed <= 10.0
     and 0.01 <= motors.elevation_speed <= 10.0
-    and 1 <= tick_seconds <= 60
 }
 
 pub spec fn is_within_speed(step: Pose, motors: Motors, seconds: F64) -> Bool {
@@ -322,6 +315,9 @@ pub spec fn steering_fault(
   tower: Tower,
 ) -> Reason? {
   if not is_good_tower(tower, mirror, receiver) { return :bad_tower }
-  if not are_good_motors(motors, tick_seconds, limits) { return :bad_motors }
+  if not (1 <= tick_seconds <= 60 and are_good_motors(motors, F64(tick_seconds), limits)) {
+    return :bad_motors
+  }
+
   none
 }

@@ -90,6 +90,12 @@ export fn steer(
     }
   }
 
+  // **Coasting.** An angle that's over 0.1° past its travel, or isn't a number, never gets a step.
+  claim if result.step is not none {
+    rules.is_near_travel(motors.angles.azimuth, limits.azimuth, 0.1)
+      and rules.is_near_travel(motors.angles.elevation, limits.elevation, 0.1)
+  }
+
   // **Clear.** The verdict is the sweep's, for the very step that's given.
   spec scene = scene_of(unix_seconds, site, mirror, receiver, tick_seconds, tower)
   claim if result.step is some(step) { result.is_clear == scene.is_clear(motors, step) }
@@ -97,7 +103,8 @@ export fn steer(
   // **No crossing.** A mirror only heads for its goal by a clear step, and it's only given a step
   // that isn't clear if resting wouldn't be either. A motor that has coasted rests at its limit.
   claim if result.step is not none and not result.is_clear {
-    result.state != :turning and not scene.is_clear(motors, rules.resting_pose(motors, limits))
+    result.state != :turning
+      and not scene.is_clear(motors, rules.resting_pose(motors.angles, limits))
   }
 
   claim terminates
