@@ -302,3 +302,38 @@ test "rounding doesn't leave a motor outside a limit that it only just gets back
   rig.motors.azimuth_speed = 0.01
   expect rig.advance(100).step?.azimuth == 0.02
 }
+
+// The tower's edge is at about 179.62, and the sun is carrying the beam away from it.
+test "a beam is judged from the angle that's read, and not from the limit" {
+  var rig = fenced_in(179.58)
+  rig.limits.azimuth.max = 179.58
+  expect rig.steer().is_clear
+
+  rig.motors.angles.azimuth = 179.67
+  expect not rig.advance(100).is_clear
+  expect rig.advance(100).is_clear
+}
+
+test "a motor whose way back lights the tower is still brought back, but that isn't called clear" {
+  var rig = fenced_in(179.58)
+  rig.limits.azimuth.min = 179.67
+  answers = rig.run(60)
+  expect answers[0].state == :held
+    and not answers[0].is_clear
+    and answers[0].reason == :out_of_reach
+  expect answers[2..].all(answer => answer.is_clear)
+}
+
+test "a held mirror's motor goes back to its limit" {
+  var rig = fenced_in(150.0)
+  rig.motors.angles.elevation = each(20.09, 19.91)
+  answer = rig.advance(100)
+  expect answer.state == :held and answer.is_clear and answer.step == pose(150.0, 20.0)
+}
+
+test "a beam goes round the tower from a motor that has coasted" {
+  var rig = usual(180.0, 4.91)
+  answers = rig.run(180)
+  expect answers.all(answer => answer.is_clear and answer.state != :held)
+  expect answers.last()?.state == :on_target
+}

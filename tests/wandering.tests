@@ -63,6 +63,47 @@ test "every step keeps its promises, whatever the tower and however tight the tr
   expect clear > 1000 and unclear > 100
 }
 
+// Returns travel that the angle is just past, and whose ends may be equal.
+fn overrun_travel(edit rng: Rng, angle: F64, past: F64, low: F64, high: F64) -> Travel {
+  length = [0.0, any_scale(edit rng, 0.01, 1000.0)][rng.below(2)]
+  if rng.below(2) == 0 and angle - past >= low {
+    Travel { min: max(angle - past - length, low), max: angle - past }
+  } else {
+    Travel { min: angle + past, max: min(angle + past + length, high) }
+  }
+}
+
+test "a motor that has coasted keeps the same promises, if it's near and quick enough to get back" {
+  var rng = random.new(23), clear = 0, unclear = 0, too_far = 0, too_slow = 0
+  for _ in 0..2000 {
+    var rig = any_rig(edit rng, any_plant(edit rng), 0.01)
+    (angles, which) = (rig.motors.angles, rng.below(3))
+    turn = if which == 0 { 0.0 } else { uniform(edit rng, 0.0, 0.12) }
+    tilt = if which == 1 { 0.0 } else { uniform(edit rng, 0.0, 0.12) }
+    rig.limits = Limits {
+      azimuth: overrun_travel(edit rng, angles.azimuth, turn, -720.0, 720.0),
+      elevation: overrun_travel(edit rng, angles.elevation, tilt, -90.0, 180.0),
+    }
+
+    is_far = max(turn, tilt) > 0.1
+    seconds_back = max(turn / rig.motors.azimuth_speed, tilt / rig.motors.elevation_speed)
+    if is_far or seconds_back > F64(rig.tick) {
+      expect rig.steer().reason == :bad_motors and rig.steer().step is none
+      if is_far { too_far += 1 } else { too_slow += 1 }
+      continue
+    }
+
+    // The goal and the reason don't depend on where the motors are.
+    var settled = copy rig
+    answer = rig.advance(20)
+    settled.motors.angles = rig.motors.angles
+    expect answer.goal == settled.steer().goal and answer.reason == settled.steer().reason
+    if answer.is_clear { clear += 1 } else { unclear += 1 }
+  }
+
+  expect clear > 500 and unclear > 100 and too_far > 100 and too_slow > 100
+}
+
 // The receiver is high enough above the tower that a minute's drift can't bring the beam down to
 // it.
 fn any_open_plant(edit rng: Rng) -> Plant {
