@@ -112,7 +112,7 @@ int main(void) {
 
 | Input | Range |
 |-|-|
-| Motors | Their angles are within their travel, and each speed is from 0.01° to 10° a second |
+| Motors | Each angle is within its travel, or has coasted up to 0.1° past it and can be back in one tick. Each speed is from 0.01° to 10° a second |
 | Tick | 1 to 60 seconds |
 | Tower | A solid upright cylinder under the receiver. Its radius is above 0, and under a quarter of the mirror's distance from its axis. Its foot is within ±100 km, and its top is from the foot to the receiver |
 
@@ -123,6 +123,12 @@ int main(void) {
 | `reason` | Why to park, if the goal is to |
 | `state` | `on_target` or `parked` if the step ends at the goal. Otherwise `turning`, or `held` if no clear way there was found |
 | `is_clear` | The middle of the beam misses the tower at every instant of the tick. A step that stays 0.1° from it is always called clear, and most that are nearer are too |
+
+**A motor may coast up to 0.1° past either end of its travel.** At exactly 0.1°, rounding may go
+either way. Pass the angle that's read: the mirror is steered from there, and the step brings the
+motor back within its travel, even if the mirror is held. A motor that's too slow to be back in one
+tick has no such step, and gets `bad_motors`. To rule that out, choose a tick in which each motor
+runs over 0.1°.
 
 There's a beam while the library's sun is above the horizon and in front of the mirror. It doesn't
 stop at the receiver, since the library doesn't know the receiver's size, and is traced on past it.
@@ -243,8 +249,9 @@ tower take as given that angles make directions that are one unit long.
 - No step is past a motor's travel, or beyond its speed.
 - It says on target only at the angles that aiming gives. A step is on target or parked exactly when
   it ends at the goal.
-- There's a step exactly when all of the input is in range. Otherwise the state is parked, and
-  nothing is called clear.
+- There's a step exactly when all of the input is in range, with the allowance for coasting.
+  Otherwise the state is parked, and nothing is called clear.
+- An angle that's over 0.1° past its travel, rounding aside, or isn't a number, never gets a step.
 - The first reason to park in the table's order is given. The goal is aiming's pose, or for one of
   steering's own reasons, the parking pose by the rules above.
 - Every call ends, and none panics.
@@ -260,8 +267,9 @@ tower take as given that angles make directions that are one unit long.
 
 **Checked on every step,** with a proof that the check is never skipped, but not of what it means:
 - A step's beam is followed through its tick, and `is_clear` is that check's verdict on the very
-  step that's given. A mirror is only `turning` on a step that passes, and only gets one that fails
-  if resting would fail too.
+  step that's given, from the angles that were read. A mirror is only `turning` on a step that
+  passes, and only gets one that fails if resting would fail too. For a motor that has coasted,
+  resting means going back to its limit, which may fail though its beam is clear where it stands.
 
 **Only tested:**
 - That a step which passes that check misses the tower at every instant, and that one which stays
