@@ -278,6 +278,8 @@ tower take as given that angles make directions that are one unit long.
 - That steering finds a way, avoids traps and gets off the tower promptly. slow/year.sh runs the
   demo on every day of 2027 at both sites. With slow motors or tight travel, a mirror that starts in
   a trap may not get out.
+- That the allowance for coasting changes no answer for motors within their travel. It was compared
+  once with the version before it, bit for bit, on 400,000 random calls.
 - That no call takes over 20 ms.
 - Where the sun is, by day and by night, and turning directions into angles and back. A separate ray
   tracer and the reference sun try them on tens of thousands of random plants, in both hemispheres
