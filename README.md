@@ -219,9 +219,13 @@ its time is in range.
 ## What's proved, and what isn't
 
 The claims on `aim` and `steer` are written in the terms of rules.stet, which states the ranges and
-the geometry apart from the code. Two things are beyond all of the proofs: whether the library's sun
-is where the real one is, and whether sines, cosines and arctangents are right. The proofs about the
-tower take as given that angles make directions that are one unit long.
+the geometry apart from the code. They share these gaps:
+- No proof says that the library's sun is where the real one is, or that sines, cosines and
+  arctangents are right. The proofs about the tower assume that a direction made from two angles is
+  one unit long.
+- In aiming's proofs, the tower is a line straight down from the receiver, with no width.
+- That steering keeps a beam off the tower, and ever gets a mirror to its target or its parking
+  pose, is only tested.
 
 **Proved of aiming, for every input:**
 - No answer, to track or to park, is outside the motors' limits. There's a pose whenever they're
@@ -229,55 +233,63 @@ tower take as given that angles make directions that are one unit long.
 - Input is refused exactly when it's outside the ranges above, or the two positions are under 1 mm
   apart.
 - With a time before 2020, a mirror is never told to track.
-- If any reason to park applies, the mirror parks and the first is given. So it never tracks unless
-  the library's sun is at least 2° high, and never settles for a pose that's only near its aim.
-- If none applies, it tracks, unless the aim's own angles fail the check below. An aim is out of
-  reach only if its angles fit neither upright nor tipped over, within three whole turns. More turns
-  can't help an azimuth from -180° to 360°. No other azimuth is tried, even for a mirror that has to
-  face exactly straight up.
-- A mirror tips over only if it has to, and takes the turn that's nearest the receiver's bearing.
-- Given unit directions to the sun and the receiver, the facing that's computed reflects one into
-  the other, to a part in a billion.
-- A parked mirror gets the first of 81 poses that passes the check below. If none does, it gets the
-  one that the check scores best, and `is_beam_clear` is false. With `bad_position` it gets the
-  usual pose.
-- With a bad time or site, a mirror parks with its back or its edge to the whole tower, if any of
-  those poses does.
+- If any reason to park applies, the answer is to park, and the first reason is given. So a mirror
+  never tracks unless the library's sun is at least 2° high, and never settles for a pose that's
+  only near its aim.
+- If none applies, the answer is to track, unless the angles fail the ray check below.
+- An aim is out of reach only if its angles don't fit the travel, upright or tipped over, on any
+  turn of the azimuth motor. A mirror that has to face exactly straight up is tried at just those
+  azimuths, though any would do.
+- A mirror only tips over to track if it has to. If its azimuth fits on more than one turn, it takes
+  the one that's nearest the receiver's bearing.
+- Before it's turned into motor angles, the facing that's computed reflects the library's sun to the
+  receiver, to a part in a billion.
+- A parked mirror gets the first of the 81 poses that passes the parking check below. If none does,
+  it gets the one that the check scores best, and `is_beam_clear` is false. With `bad_position` it
+  lies as flat as it can.
+- If only the time or the site is bad, a mirror parks with its back or its edge to the tower, if any
+  of the 81 poses does.
 - Every call ends, and none panics. C has to pass valid pointers.
+
+**Checked by aiming on every call,** with a proof that neither check is skipped, and of what passing
+means:
+- The ray check. Before a mirror is told to track, a ray from the library's sun is traced off the
+  final motor angles. It has to pass within 2 mm of the receiver's center for each kilometer.
+- The parking check. If `is_beam_clear` is true, the middle of the beam is at least 15° from the
+  tower, rounding aside, once the mirror is at its parking pose. With a bad time or site, that holds
+  for any sun in front of the mirror. Otherwise it holds for the library's sun, which is taken to
+  give no beam once it's over 3° below the horizon or 1° behind the mirror.
 
 **Proved of steering, for every input:**
 - No step is past a motor's travel, or beyond its speed.
-- It says on target only at the angles that aiming gives. A step is on target or parked exactly when
-  it ends at the goal.
-- There's a step exactly when all of the input is in range, with the allowance for coasting.
-  Otherwise the state is parked, and nothing is called clear.
+- It says on target only at the angles that aiming gives for the start of the tick. The beam's drift
+  during the tick isn't covered, and reaches about 4 m at 1 km in a tick of 60 s.
+- A step is on target or parked exactly when it ends at the goal, whether or not it's clear.
+- There's a step exactly when all of the input is in range. A motor that has coasted up to 0.1° is
+  in range if it can be back in one tick. With no step, the state is parked, and nothing is called
+  clear.
 - An angle that's over 0.1° past its travel, rounding aside, or isn't a number, never gets a step.
-- The first reason to park in the table's order is given. The goal is aiming's pose, or for one of
-  steering's own reasons, the parking pose by the rules above.
+- The reason to park is the first that applies in the table under Parking. The goal is aiming's
+  pose, or for one of steering's own reasons, the parking pose by the rules above.
 - Every call ends, and none panics.
 
-**Checked on every call,** with a proof that the check is never skipped, and of what passing means:
-- Before a mirror is told to track, a ray from the library's sun is traced off the final motor
-  angles. It has to be within 2 mm for each kilometer of the receiver's center.
-- Before a parked beam is called clear, its angle from the tower is worked out for the final pose.
-  One that passes is 15°, less rounding, from every point of a line straight down from the receiver.
-  With a bad time or site, that holds for any sun in front of the mirror. Otherwise it holds for the
-  library's sun, which is taken to give no beam once it's over 3° below the horizon or 1° behind the
-  mirror.
-
-**Checked on every step,** with a proof that the check is never skipped, but not of what it means:
-- A step's beam is followed through its tick, and `is_clear` is that check's verdict on the very
-  step that's given, from the angles that were read. A mirror is only `turning` on a step that
-  passes, and only gets one that fails if resting would fail too. For a motor that has coasted,
-  resting means going back to its limit, which may fail though its beam is clear where it stands.
+**Checked by steering on every step,** with a proof that the check is never skipped, but not of what
+it means:
+- The step check follows the beam through the tick, from the angles that were read. `is_clear` is
+  its verdict on the step that's given. It doesn't ask for the parking check's 15°, so steering can
+  say parked and clear with the beam just beside the tower.
+- A mirror is only `turning` on a step that passes, and only gets one that fails if resting would
+  fail too. For a motor that has coasted, resting means going back to its limit, which may fail
+  though its beam is clear where it stands.
 
 **Only tested:**
-- That a step which passes that check misses the tower at every instant, and that one which stays
-  0.1° away passes. A separate ray tracer tries thousands of steps that graze random towers.
+- That a step which passes the step check misses the tower at every instant, and that one which
+  stays 0.1° away passes. A separate ray tracer tries thousands of steps that graze random towers.
 - That `tower_in_the_way`'s formula finds when the line meets the tower.
 - That steering finds a way, avoids traps and gets off the tower promptly. slow/year.sh runs the
   demo on every day of 2027 at both sites. With slow motors or tight travel, a mirror that starts in
-  a trap may not get out.
+  a trap may not get out. REVIEWS.md has cases where a mirror is driven back and forth for minutes,
+  or held for hours.
 - That the allowance for coasting changes no answer for motors within their travel. It was compared
   once with the version before it, bit for bit, on 400,000 random calls.
 - That no call takes over 20 ms.
