@@ -62,3 +62,71 @@ These keep a mirror from working:
 8. **Should a mirror that's always held be given a reason?** At (0, 184, 3) to (0, 188, 3), the line
    to the receiver just clears the tower's rim, and the mirror is held for all of 2027-12-21 with no
    reason and no alarm. At 182 m it's parked, and at 192 m it works all day.
+
+## 2027-01-07, of commit c401d0b
+One bug, which lights the tower for up to three minutes, with the alarm on. The usual inputs and the
+meaning of "run" are those of the review above, whose bug is still there.
+
+### Tried, from C and with a separate ray tracer
+- 23,000 whole days, with mirrors from 25 m out, on hillsides and at every latitude, and 44,000 runs
+  through the hours when the aim is nearly straight up. Those runs found the bug.
+- 6,900 days with readings rounded to 0.01° or to a `float`, motors that coast at every stop, or
+  motors 2% slow. None raised an alarm with the tower lit, or lost over 75 s on target.
+- 105,000 starts on or beside the tower, each compared with the quickest of eight moves off it.
+- 273,000 aims built from a known pose, anywhere and in any year. Each was found within 0.0001°, and
+  was `out_of_reach` once a limit was 0.00001° past it.
+- 40,000 calls from four threads at once, each in a different rounding mode. The answers were the
+  same, bit for bit. The slowest call took 2.4 ms, and the deepest used 2.7 KB of stack.
+- README.md's two examples, the demo with odd arguments, and the demo on 2,000 random days from 76°
+  south to 65° north. Each of those days exited with 0.
+
+### Bug: a mirror stays on target until it's trapped, and then lights the tower
+- **Input.** The site is -22.77, -69.48, the mirror is at (-260, -70, 3), and azimuth travel is 40
+  to 110, which is as wide as that of the demo's narrow mirror. Run for a day from 75, 90 at
+  1829278800, which is the night before 2027-12-20.
+- **Right answer.** The beam stays off the tower all day. README.md says that a mirror keeps a way
+  out, and leaves its target early if it would lose that. It excuses a mirror that starts in a trap,
+  but this one starts parked at night. As late as 1829336090, when it's on target at 53.92, 88.75,
+  driving straight to 110, 90 and running from there is clear for the rest of the day.
+- **What it did.** It leaves its target for good only at 1829336595, and is held lying flat while
+  the sun brings its beam to the tower. From 72.125, 90 at 1829336770, six steps aren't clear, and
+  the middle of the beam is on the tower for 27 s, with the sun 28° high. Tracing from the
+  Astronomical Almanac's sun gives the same.
+- **The longest seen.** At the same site, the mirror is at (-70, 10, 3), azimuth travel is -82 to
+  278, both speeds are 0.1, and the tower's radius is 12 and its top 120. A run from 98, 90 at
+  1825822800 lights the tower for 175 s from 1825870385. Driving to 62, 90 at 1825869645 and running
+  from there is clear all day.
+- **In Nevada.** The mirror is at (-380, 90, 3), with azimuth travel of 43 to 163. A run from
+  103, 90 at 1812430800 lights the tower for 3.6 s from 1812503700. Driving to 43, 90 at 1812502990
+  and running from there is clear all day.
+- **How often.** With the demo's sites, motors and tower, 7 of about 20,600 runs in which the aim
+  was nearly straight up. All seven had 70° or 120° of azimuth travel.
+
+### For the owner to decide
+README.md or NOTES.md allows each of these, so none is counted as a bug. Each was seen.
+
+These can put light on the tower:
+1. **How right does a controller's clock have to be?** With the mirror at (900, 0, 3) and a clock
+   that's two minutes fast, a day's run from 180, 90 at 1829377800 is on the tower for 96 minutes
+   while it's called on target and clear. A minute's error didn't light it. README.md says that a
+   wrong clock can't be detected, but its padding for the tower leaves the clock out.
+2. **Should steering count the sun until all of it has set?** The mirror is at (-370, -90, 3), with
+   azimuth travel of -180 to 180. A run from -21.67, 70 at 1803346440 crosses the tower for 25 s
+   just after the middle of the sun sets, and is called clear, though nearly half of the sun is
+   still up. Padding doesn't help with that. Aiming counts the sun until it's 3° down.
+3. **Is twice the quickest move off the tower quick enough?** The mirror is at (10, -30, 3), azimuth
+   travel is 252 to 432, and the tower's top is 130. A run from 356.15, 81.78 at 1818874595 lights
+   the tower for 54 s. Driving toward 252, 90 is off it in 27 s, and a run from there stays off.
+4. **Is half an hour far enough to look ahead for a held mirror?** The site is -3, -117.36, the
+   mirror is at (-100, 40, 48), travel is 22 to 202 and 10 to 80, the speeds are 0.1 and 0.25, the
+   tick is 10 s, and the tower's radius is 12 and its top 120. A run from 112, 80 at 1813391400
+   parks at the end of its azimuth travel, is held there for 58 minutes, and then lights the tower
+   for 38 s, with the alarm. This review didn't settle whether that could have been avoided.
+
+This keeps a mirror from working:
+
+5. **Should a mirror that's on target leave it for another pose that faces the same way?** Steering
+   takes aiming's pose, wherever the motors are. At (0, -250, 3), with azimuth travel of -360 to
+   360, a run from 170, 88.93 at 1829418400 unwinds at 180, and is off target for 19 minutes at
+   noon. With travel of 0 to 360 it stays on target. A tipped mirror likewise turns upright as soon
+   as it can, which cost one 16 minutes.
