@@ -32,9 +32,9 @@ pub fn Rig.advance(edit self, per_second: Int) -> Steering {
   answer
 }
 
-// Returns the answers for the ticks that end within some seconds, each traced every 0.01 s.
-pub fn Rig.run(edit self, seconds: Int) -> List<Steering> {
+// Returns the answers for the ticks that end within some seconds.
+pub fn Rig.run(edit self, seconds: Int, per_second: Int = 100) -> List<Steering> {
   var answers = List<Steering>()
-  for _ in 0..seconds / @tick { answers.push(@advance(100)) }
+  for _ in 0..seconds / @tick { answers.push(@advance(per_second)) }
   answers
 }

@@ -337,3 +337,40 @@ test "a beam goes round the tower from a motor that has coasted" {
   expect answers.all(answer => answer.is_clear and answer.state != :held)
   expect answers.last()?.state == :on_target
 }
+
+// A mirror that's lying flat, in the middle of its azimuth travel.
+fn lying_flat(time: Int, east: F64, north: F64, azimuth: Travel) -> Rig {
+  var rig = Rig { ..usual(azimuth.middle(), 90.0), time }
+  rig.plant.mirror = Position { east, north, up: 3.0 }
+  rig.limits.azimuth = azimuth
+  rig
+}
+
+// Returns the answers for a run in which every step has to be clear.
+fn Rig.run_safely(edit self, hours: Int) -> List<Steering> {
+  answers = @run(hours * 3600, per_second: 5)
+  expect answers.count(answer => not answer.is_clear) == 0
+  answers
+}
+
+fn Rig.hours_on_target(self, answers: [Steering]) -> F64 {
+  F64(answers.count(answer => answer.state == :on_target) * @tick) / 3600.0
+}
+
+fn facing_sunset(time: Int) -> Rig {
+  lying_flat(time, -370.0, -90.0, Travel { min: -180.0, max: 180.0 })
+}
+
+test "a beam on the tower isn't clear with the sun 0.03° down, but is with it 1.2° down" {
+  var rig = facing_sunset(1_803_346_450)
+  rig.motors.angles = pose(-19.17, 70.0)
+  expect not rig.steer().is_clear
+  expect Rig { ..rig, time: 1_803_346_840 }.steer().is_clear
+}
+
+test "a mirror that parks at sunset doesn't take its beam across the tower" {
+  var rig = facing_sunset(1_803_283_200)
+  answers = rig.run_safely(24)
+  expect rig.hours_on_target(answers) >= 9.5
+  expect answers.last() == parked_at(pose(0.0, 90.0), :sun_down)
+}
