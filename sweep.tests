@@ -49,16 +49,16 @@ test "there's no beam while the sun is behind the mirror" {
   expect can_rest(scene(noon, nevada, usual, 5), pose(0.0, -19.0))
 }
 
-test "there's a beam from the second that the sun rises" {
-  var sunrise = noon - 6 * 3600
-  while sun.position_at(F64(sunrise), nevada).elevation <= 0.0 { sunrise += 1 }
+test "there's a beam from the second that the sun climbs to 1° below the horizon" {
+  var dawn = noon - 6 * 3600
+  while sun.position_at(F64(dawn), nevada).elevation <= -1.0 { dawn += 1 }
 
   halfway =
-    optics.toward(sun.position_at(F64(sunrise), nevada).azimuth, 0.0) + optics.toward(180.0, 10.0)
+    optics.toward(sun.position_at(F64(dawn), nevada).azimuth, -1.0) + optics.toward(180.0, 10.0)
   motors = at(pose(optics.azimuth_of(halfway), optics.elevation_of(halfway)), each(0.01, 10.0))
   step = Pose { ..motors.angles, elevation: motors.angles.elevation + 0.5 }
-  expect scene(sunrise - 61, nevada, usual, 60).is_clear(motors, step)
-  expect not scene(sunrise - 60, nevada, usual, 60).is_clear(motors, step)
+  expect scene(dawn - 61, nevada, usual, 60).is_clear(motors, step)
+  expect not scene(dawn - 60, nevada, usual, 60).is_clear(motors, step)
 }
 
 // With the sun overhead and the mirror nearly edge-on, the beam goes almost straight down. So it
@@ -79,10 +79,18 @@ test "a beam that stays just over 0.1° away for a whole minute at full speed is
 
 data Trial { time: Int, site: Site, plant: Plant, motors: Motors, step: Pose, tick: Int }
 
+// Returns a time and a site with the sun no more than some degrees from the horizon.
+fn any_sky(edit rng: Rng, sun_within: F64) -> (Int, Site) {
+  loop {
+    time = noon + rng.below(400 * 86_400)
+    site = Site { latitude: uniform(edit rng, -90.0, 90.0), longitude: 0.0 }
+    if sun.position_at(F64(time), site).elevation.abs() <= sun_within { return (time, site) }
+  }
+}
+
 // Returns a step that passes near the tower's wall at some time in its tick.
-fn any_trial(edit rng: Rng, tick: Int) -> Trial {
-  (time, plant) = (noon + rng.below(400 * 86_400), any_plant(edit rng))
-  site = Site { latitude: uniform(edit rng, -90.0, 90.0), longitude: 0.0 }
+fn any_trial(edit rng: Rng, tick: Int, sun_within: F64 = 90.0) -> Trial {
+  ((time, site), plant) = (any_sky(edit rng, sun_within), any_plant(edit rng))
   source = sun.position_at(F64(time), site)
   height = [plant.tower.foot, plant.tower.top][rng.below(2)]
   halfway = optics.toward(source.azimuth, source.elevation)
@@ -102,6 +110,10 @@ fn any_run(edit rng: Rng, near: F64, most: F64) -> (F64, F64) {
 }
 
 fn Trial.is_clear(self) -> Bool { scene(@time, @site, @plant, @tick).is_clear(@motors, @step) }
+
+fn Trial.sun_height(self, elapsed: Int) -> F64 {
+  sun.position_at(F64(@time + elapsed), @site).elevation
+}
 
 test "a step that's called clear never lights the tower" {
   var rng = random.new(4), lit = 0
@@ -130,4 +142,22 @@ test "a step that isn't called clear comes within 0.1° of the tower" {
   }
 
   expect close_calls > 0
+}
+
+test "at dawn and dusk, a step is clear if it has no beam, and isn't if it lights the tower" {
+  var rng = random.new(6), lit_from_below = 0, dark = 0
+  for _ in 0..3000 {
+    trial = any_trial(edit rng, [1, 2, 5, 60][rng.below(4)], sun_within: 1.5)
+    heights = [0, trial.tick].map(elapsed => trial.sun_height(elapsed))
+    beams = tracer.beams(trial.time, trial.site, trial.motors, trial.step, trial.tick, 50)
+    if beams.any(beam => trial.plant.is_lit_by(beam)) {
+      expect not trial.is_clear()
+      if heights.all(height => height < 0.0) { lit_from_below += 1 }
+    } else if heights.all(height => height < -1.001) {
+      expect trial.is_clear()
+      dark += 1
+    }
+  }
+
+  expect lit_from_below > 300 and dark > 300
 }

@@ -81,7 +81,8 @@ fn to_sun(time: Int, site: Site) -> Vec3<F64> {
 }
 
 // Returns the beam at each of `per_second` instants a second, from the start of a tick to its end,
-// leaving out those that have none. The sun goes straight from each second's place to the next's.
+// leaving out those with the sun behind the mirror or over 1° below the horizon. The sun goes
+// straight from each second's place to the next's.
 pub fn beams(
   time: Int,
   site: Site,
@@ -104,7 +105,8 @@ pub fn beams(
 
       source = before.mix(after, share)
       facing = source.dot(normal)
-      if source.z > 0.0 and facing > 0.0 { found.push(normal * (2.0 * facing) - source) }
+      is_shining = source.z > -F64(1.0).to_radians().sin()
+      if is_shining and facing > 0.0 { found.push(normal * (2.0 * facing) - source) }
     }
   }
 
