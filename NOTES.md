@@ -23,7 +23,8 @@
    clear for any sun.
 9. The demo never exits with 0 on a day when a beam meets its tower. With `--straight`, only whole
    seconds count.
-10. When a step is called clear, its beam is off the tower at every instant of that tick.
+10. When a step is called clear, its beam is off the tower at every instant of that tick at which
+    the sun is less than 1° below the horizon.
 11. No step is past a motor's travel, or beyond its speed.
 12. Steering says on target only at the angles that aiming gives.
 13. Reaching the goal never justifies crossing the tower.

@@ -23,8 +23,8 @@ the firmware with its simulated motors, and test/hosts.sh builds and runs the C 
 
 The demo's tower is a solid cylinder under the receiver, 5 m in radius and 146 m high. At every
 second, whatever a mirror is doing, the middle of its beam is traced from the library's sun and the
-motors' angles at that moment. A tick in which it meets the tower reads `TOWER LIT`. Steering's own
-verdict covers the instants between.
+motors' angles at that moment, if the middle of the sun is up. A tick in which it meets the tower
+reads `TOWER LIT`. Steering's own verdict covers the instants between, and a sun that has just set.
 
 The demo exits with 1 if a mirror has any second on the tower, a tick that isn't called clear, or a
 beam on target that misses by over 4 m, and with 2 for bad arguments. Every day of 2027 exits with 0
@@ -130,10 +130,11 @@ motor back within its travel, even if the mirror is held. A motor that's too slo
 tick has no such step, and gets `bad_motors`. To rule that out, choose a tick in which each motor
 runs over 0.1°.
 
-There's a beam while the library's sun is above the horizon and in front of the mirror. It doesn't
-stop at the receiver, since the library doesn't know the receiver's size, and is traced on past it.
-So a mirror that looks steeply down on the receiver may be held, because its beam would go on to the
-tower's roof.
+There's a beam while the library's sun is in front of the mirror and no more than 1° below the
+horizon, at dawn as at dusk. At exactly 1°, rounding may go either way. The beam doesn't stop at the
+receiver, since the library doesn't know the receiver's size, and is traced on past it. So a mirror
+that looks steeply down on the receiver may be held, because its beam would go on to the tower's
+roof.
 
 - A route goes over, beside or below the tower, whichever is quickest of those that are tried. Each
   begins with one move, and then runs the motors together or one after the other. So a mirror can

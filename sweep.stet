@@ -37,6 +37,10 @@ pub const min_room = 2e-6
 const rounding = 1e-7
 const sun_speed = sun.max_speed.to_radians()
 
+// The sine of -1°. A beam counts until the middle of the sun is that low, since its top still
+// shines for a while after its middle has set.
+const lowest_sun = -0.017452406437283512
+
 // Returns whether the beam misses the tower at every instant of the tick that begins now.
 pub fn Scene.is_clear(self, motors: Motors, step: Pose) -> Bool {
   var budget = Budget { looks: looks_per_step }
@@ -72,8 +76,9 @@ pub fn Scene.clear_until(
 
     speed = 2.0 * move.turning_speed(pose) + sun_speed
     to_tower = if room >= margin { (room - drift - rounding) / speed } else { 0.0 }
-    to_sunrise = if -light.z >= min_room { (-light.z - drift - rounding) / sun_speed } else { 0.0 }
-    stride = max(to_tower, to_sunrise)
+    depth = lowest_sun - light.z
+    to_dawn = if depth >= min_room { (depth - drift - rounding) / sun_speed } else { 0.0 }
+    stride = max(to_tower, to_dawn)
     if not (stride > 0.0) { break }
     time += stride
   }
