@@ -374,3 +374,34 @@ test "a mirror that parks at sunset doesn't take its beam across the tower" {
   expect rig.hours_on_target(answers) >= 9.5
   expect answers.last() == parked_at(pose(0.0, 90.0), :sun_down)
 }
+
+const atacama = Site { latitude: -22.77, longitude: -69.48 }
+
+// In each of these, the aim passes near straight up.
+test "a mirror with narrow travel leaves its target before it's trapped lying flat" {
+  var rig = lying_flat(1_829_278_800, -260.0, -70.0, Travel { min: 40.0, max: 110.0 })
+  rig.site = atacama
+  answers = rig.run_safely(24)
+  expect rig.hours_on_target(answers) >= 10.0
+}
+
+test "a slow mirror beside a wide tower leaves its target before it's trapped" {
+  var rig = lying_flat(1_825_822_800, -70.0, 10.0, Travel { min: -82.0, max: 278.0 })
+  rig.site = atacama
+  rig.motors = Motors { ..rig.motors, azimuth_speed: 0.1, elevation_speed: 0.1 }
+  rig.plant.tower = Tower { radius: 12.0, foot: 0.0, top: 120.0 }
+  answers = rig.run_safely(24)
+  expect rig.hours_on_target(answers) >= 11.0
+}
+
+test "a mirror leaves its target before it's trapped by a low sun" {
+  var rig = lying_flat(1_812_430_800, -380.0, 90.0, Travel { min: 43.0, max: 163.0 })
+  answers = rig.run_safely(24)
+  expect rig.hours_on_target(answers) >= 11.5
+}
+
+test "a held mirror that's lying flat moves before the sun carries its beam onto the tower" {
+  var rig = lying_flat(1_828_651_321, -151.0, -107.0, Travel { min: 0.0, max: 360.0 })
+  rig.limits.elevation.min = 0.0
+  expect rig.run_safely(4).last() == parked_at(pose(180.0, 90.0), :sun_down)
+}
