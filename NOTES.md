@@ -30,6 +30,8 @@
 13. Reaching the goal never justifies crossing the tower.
 14. An angle that's more than 0.1° past its motor's travel, rounding aside, never gets a step.
 15. The allowance for coasting changes no answer for motors that are within their travel.
+16. A mirror gives up time on target, or its rest, before it lets the sun trap its beam against the
+    tower.
 
 ## Other rules
 - If several reasons to park apply, the first in `Reason`'s order is given, except that `bad_tower`
@@ -59,7 +61,8 @@
 - A turning mirror heads for where its target will be when it arrives. One that's to park heads for
   the present parking pose.
 - A target whose beam comes within 0.02° of the tower may count as having no clear way to it.
-- A mirror that has no way out still goes to its goal, if it can do so by clear steps.
+- A mirror that has no way out for four hours still goes to its goal by clear steps, unless the
+  tower would then catch its beam over a minute sooner.
 - A tick that runs past the end of 2099 is judged by the same sun, carried on.
 - `TOWER LIT` only replaces the demo's status. The tick still counts toward the mirror's hours on
   target, its worst miss and its time not clear.

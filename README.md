@@ -139,8 +139,10 @@ roof.
 - A route goes over, beside or below the tower, whichever is quickest of those that are tried. Each
   begins with one move, and then runs the motors together or one after the other. So a mirror can
   be held though a more winding way exists.
-- A mirror keeps a way out, which is one move to a pose where it could rest, clear for the next half
-  hour. It leaves its target early if it would lose that, and a held mirror moves to keep it.
+- **Steering looks four hours ahead.** A mirror keeps a way out, which is one or two moves to a pose
+  where it could rest, clear for that long. It leaves its target or its parking pose early if it
+  would lose that, and a held mirror moves as soon as resting wouldn't last. If no way out lasts,
+  it keeps the longest.
 - A beam that's on the tower takes about the quickest move off it, and the mirror is held until
   then.
 - A mirror is also held while its beam would drift from the target onto the tower within a tick. A

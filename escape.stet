@@ -1,57 +1,111 @@
-// Keeps a mirror out of traps, and gets its beam off the tower. A way out is one move to a pose
-// where the mirror could rest, with its beam off the tower for the next half hour.
+// Keeps a mirror out of traps, and gets its beam off the tower. A way out is one or two moves to a
+// pose where the mirror could rest, with its beam off the tower for the next four hours.
 
 part of route
 
-// How many seconds a way out has to last.
-const foresight = 1800.0
+// How many seconds a way out has to last. A trap can close hours before the tower gets to the beam.
+const foresight = 14_400.0
 
-const looks_for_escape = 12_000
+// How many seconds a beam should stay off the tower, once it has got off.
+const respite = 1800.0
 
-fn Planner.leaves_way_out(self, step: Pose, edit budget: Budget) -> Bool {
-  (start, until) = (@scene.tick, @scene.tick + foresight)
+// The looks that each search may take.
+const looks_for_way_out = 18_000
+const looks_for_way_off = 12_000
 
-  // A long move upward is the likeliest to do, and those come last.
-  for index in reverse 0..stop_count {
-    end = stop(step, @limits, index) else continue
-    if @scene.clear_until(@move(step, end, start), start, until, margin, edit budget) >= until {
-      return true
-    }
-  }
+// Where to drive first, when the last move ends, and how many seconds the beam stays off the tower,
+// up to `foresight`.
+data WayOut { toward: Pose, arrival: F64, lasts: F64 }
 
-  false
+// Which way out to look for, if several last.
+type Choice = any | quickest
+
+// Returns whether one way out lasts about as long as another. Two that end in the same trap differ
+// by seconds, and if that chose between them, the motors would be sent back and forth.
+fn is_as_long(lasts: F64, other: F64) -> Bool { lasts >= max(other - 60.0, min(other, 60.0)) }
+
+// Returns how far from now the beam is known to stay off the tower, if the mirror gets to a point.
+fn Planner.safe_until(self, from: Point) -> F64 { from.time + @way_out(from, margin, :any).lasts }
+
+// Returns a way out from where the mirror is, which only cuts into the margin if it has to.
+fn Planner.escape(self) -> WayOut {
+  claim if @is_valid() { is_reachable(result.toward, @limits) }
+
+  roomy = @way_out(@start(), margin, :quickest)
+  if roomy.lasts >= foresight { return roomy }
+
+  // This searches in the same order as `safe_until`, to find the way out that the last call saw.
+  tight = @way_out(@start(), sweep.min_room, :any)
+  if is_as_long(roomy.lasts, tight.lasts) { roomy } else { tight }
 }
 
-// Returns the shortest way out, or else the move that stays clear for longest, and for how long.
-fn Planner.escape(self) -> (Pose, F64) {
-  claim if @is_valid() { is_reachable(result.0, @limits) }
-
-  var best = @rest(), longest = 0.0
-  for room in [margin, sweep.min_room] {
-    var budget = Budget { looks: looks_for_escape }
-    for index in 0..stop_count {
-      end = stop(@rest(), @limits, index) else continue
-      time = @scene.clear_until(@move(@motors.angles, end, 0.0), 0.0, foresight, room, edit budget)
-      if time >= foresight { return (end, time) }
-      if time > longest { (best, longest) = (end, time) }
-    }
+// Returns a way out that lasts about as long as any. Its `lasts` is that of the longest.
+fn Planner.way_out(self, from: Point, room: F64, choice: Choice) -> WayOut {
+  claim if is_reachable(@limits.nearest(from.pose), @limits) {
+    is_reachable(result.toward, @limits)
   }
 
-  (best, longest)
+  rest = @limits.nearest(from.pose)
+  var best = WayOut { toward: rest, arrival: F64.infinity(), lasts: 0.0 }, longest = 0.0
+  var budget = Budget { looks: looks_for_way_out }
+  for tried in 0..stop_count {
+    // A long move upward is the likeliest to do, and those come last.
+    index = if choice is :any { stop_count - 1 - tried } else { tried }
+    corner = @leg(from, stop(rest, @limits, index) else continue)
+    if longest >= foresight and corner.time >= best.arrival { continue }
+
+    found = @way_out_by(from, corner, room, edit budget)
+    longest = max(longest, found.lasts)
+    if not is_as_long(found.lasts, longest) { continue }
+
+    is_quicker = found.arrival < best.arrival or corner.pose == rest
+    if is_quicker or not is_as_long(best.lasts, longest) { best = found }
+    if longest >= foresight and choice is :any { break }
+  }
+
+  WayOut { ..best, lasts: longest }
+}
+
+// Returns the best way out that begins with a move to `corner`. It may take a second move. Turning
+// a mirror that lies flat doesn't move its beam, for instance, but decides where tilting it will.
+fn Planner.way_out_by(self, from: Point, corner: Point, room: F64, edit budget: Budget) -> WayOut {
+  claim identical(result.toward, corner.pose)
+
+  until = from.time + foresight
+  first = @move(from.pose, corner.pose, from.time)
+  var lasts = @scene.clear_until(first, from.time, until, room, edit budget) - from.time
+  var arrival = corner.time
+  for side in 0..4 {
+    if from.time + lasts < corner.time or lasts >= foresight { break }
+
+    end = onward(@limits.nearest(from.pose), corner.pose, @limits, side) else continue
+    second = @move(corner.pose, end, corner.time)
+    longer = @scene.clear_until(second, corner.time, until, room, edit budget) - from.time
+    if not is_as_long(lasts, longer) { (arrival, lasts) = (@leg(corner, end).time, longer) }
+  }
+
+  WayOut { toward: corner.pose, arrival, lasts }
+}
+
+// Returns a pose to drive toward, for a mirror that isn't going to its goal.
+fn Planner.hold(self, escape: WayOut) -> Pose {
+  claim if @is_valid() and is_reachable(escape.toward, @limits) { is_reachable(result, @limits) }
+
+  if escape.lasts < @scene.tick { @way_off() } else { escape.toward }
 }
 
 // Returns the move that gets a beam off the tower soonest, for a mirror that has no clear step.
 fn Planner.way_off(self) -> Pose {
   claim if @is_valid() { is_reachable(result, @limits) }
 
-  var best = @rest(), least = F64.infinity(), budget = Budget { looks: looks_for_escape }
+  var best = @rest(), least = F64.infinity(), budget = Budget { looks: looks_for_way_off }
   for index in reverse 0..stop_count {
     end = stop(@rest(), @limits, index) else continue
     move = @move(@motors.angles, end, 0.0)
-    time = @time_off(move, min(least, foresight), edit budget) else continue
+    time = @time_off(move, min(least, respite), edit budget) else continue
 
     // If the tower would catch the beam again, a somewhat slower move is better.
-    until = time + foresight
+    until = time + respite
     lasts = @scene.clear_until(move, time, until, sweep.min_room, edit budget) >= until
     cost = if lasts { time } else { 2.0 * time + 5.0 }
     if cost <= least { (best, least) = (end, cost) }

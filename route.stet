@@ -6,7 +6,7 @@ import ./heliostat
 import ./mount { Limits, Motors, Pose }
 import ./optics { Direction }
 import ./rules { is_reachable }
-import ./stops { stop, stop_count }
+import ./stops { onward, stop, stop_count }
 import ./sun
 import ./sweep { Budget, Move, Scene }
 
@@ -31,7 +31,6 @@ pub spec fn Planner.is_valid(self) -> Bool {
 const margin = F64(0.02).to_radians()
 
 // The looks that each search may take.
-const looks_for_goal = 6000
 const looks_for_route = 30_000
 
 // Aiming takes as long as this many looks.
@@ -62,25 +61,13 @@ fn Planner.rest(self) -> Pose { @limits.nearest(@motors.angles) }
 fn Planner.propose(self) -> (Pose, Bool) {
   claim if @is_valid() { is_reachable(result.0, @limits) }
 
-  // On most calls the mirror can be at its goal, or can drive straight there.
-  var budget = Budget { looks: looks_for_goal }
-  can_arrive = @step_to(@goal) == @goal and @scene.is_clear(@motors, @goal)
-  if can_arrive and @leaves_way_out(@goal, edit budget) { return (@goal, true) }
+  step = @find_way() else return (@hold(@escape()), false)
+  safe_until = @safe_until(@after(step))
+  if safe_until >= foresight { return (step, true) }
 
-  straight = @plan(@start(), :straight, edit budget)
-  is_worth_going = @can_follow_goal(straight.end.time, edit budget)
-  if is_worth_going and @is_route_clear(straight, edit budget) {
-    step = @step_to(straight.bend.pose)
-    if @leaves_way_out(step, edit budget) { return (step, true) }
-  }
-
-  // A mirror that has no way out has none to lose.
-  (end, clear_for) = @escape()
-  has_way_out = clear_for >= foresight
-  if can_arrive and not has_way_out { return (@goal, true) }
-  if is_worth_going and @find_route(has_way_out) is some(step) { return (step, true) }
-
-  (if clear_for < @scene.tick { @way_off() } else { end }, false)
+  // If the tower will catch the beam anyway, it's enough that going doesn't make that sooner.
+  escape = @escape()
+  if is_as_long(safe_until, escape.lasts) { (step, true) } else { (@hold(escape), false) }
 }
 
 // Where a mirror is at the start of a tick.
@@ -94,12 +81,29 @@ data Route { from: Point, bend: Point, end: Point }
 
 fn Planner.start(self) -> Point { Point { pose: @motors.angles, time: 0.0 } }
 
-// Returns the first step of the quickest clear way that it finds, which is a move to a stop and
-// then a route. What's left of such a way is one too, so the next call can carry on with it.
-fn Planner.find_route(self, needs_way_out: Bool) -> Pose? {
+fn Planner.after(self, step: Pose) -> Point { Point { pose: step, time: @scene.tick } }
+
+// Returns the first step of a clear way to the goal.
+fn Planner.find_way(self) -> Pose? {
   claim if @is_valid() and result is some(step) { is_reachable(step, @limits) }
 
-  var best: Pose? = none, soonest = F64.infinity(), budget = Budget { looks: looks_for_route }
+  // On most calls the mirror can be at its goal, or can drive straight there.
+  if @step_to(@goal) == @goal and @scene.is_clear(@motors, @goal) { return @goal }
+
+  var budget = Budget { looks: looks_for_route }
+  straight = @plan(@start(), :straight, edit budget)
+  if not @can_follow_goal(straight.end.time, edit budget) { return none }
+  if @is_route_clear(straight, edit budget) { return @step_to(straight.bend.pose) }
+
+  @find_detour(edit budget)
+}
+
+// Returns the first step of the quickest clear way that it finds, which is a move to a stop and
+// then a route. What's left of such a way is one too, so the next call can carry on with it.
+fn Planner.find_detour(self, edit budget: Budget) -> Pose? {
+  claim if @is_valid() and result is some(step) { is_reachable(step, @limits) }
+
+  var best: Pose? = none, soonest = F64.infinity()
   for index in 0..stop_count {
     end = stop(@rest(), @limits, index) else continue
     corner = if index == 0 { @start() } else { @leg(@start(), end) }
@@ -110,7 +114,6 @@ fn Planner.find_route(self, needs_way_out: Bool) -> Pose? {
       if route.end.time >= soonest or not @is_route_clear(route, edit budget) { continue }
 
       step = @step_to(if index == 0 { route.bend.pose } else { end })
-      if needs_way_out and not @leaves_way_out(step, edit budget) { continue }
       (best, soonest) = (step, route.end.time)
     }
   }

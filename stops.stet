@@ -25,6 +25,21 @@ pub fn stop(from: Pose, limits: Limits, index: Int) -> Pose? {
   }
 }
 
+// Returns a pose to go on to after a move from `from` to `corner`, by running one motor to an end
+// of its travel. Returns none unless the other motor ran in that move, since one move would then
+// do.
+pub fn onward(from: Pose, corner: Pose, limits: Limits, side: Int) -> Pose? {
+  proved require 0 <= side < 4
+
+  has_other_run = if side < 2 {
+    corner.azimuth != from.azimuth
+  } else {
+    corner.elevation != from.elevation
+  }
+
+  if has_other_run { stop(corner, limits, 1 + 4 * (rank_count - 1) + side) } else { none }
+}
+
 fn end_of(travel: Travel, sign: F64) -> F64 {
   if sign > 0.0 { travel.max } else { travel.min }
 }
