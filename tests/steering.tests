@@ -405,3 +405,48 @@ test "a held mirror that's lying flat moves before the sun carries its beam onto
   rig.limits.elevation.min = 0.0
   expect rig.run_safely(4).last() == parked_at(pose(180.0, 90.0), :sun_down)
 }
+
+// Returns how many times a motor changes direction as it runs through these angles.
+fn reversals(angles: [F64]) -> Int {
+  var count = 0, last = 0.0
+  for i in 1..angles.size {
+    change = angles[i] - angles[i - 1]
+    if change * last < 0.0 { count += 1 }
+    if change != 0.0 { last = change }
+  }
+
+  count
+}
+
+fn path(start: Pose, answers: [Steering]) -> List<Pose> {
+  [start] + answers.filter_map(answer => answer.step)
+}
+
+// The aim is at 354° when the mirror sets off, and goes past 360° to 0° before it could get there.
+test "a mirror keeps on its way to a target that's about to jump by a whole turn" {
+  var rig = Rig { ..usual(180.0, 70.0), time: 1_809_435_795 }
+  rig.plant.mirror = Position { east: 870.0, north: 240.0, up: 3.0 }
+  answers = rig.run(900)
+  expect answers.all(answer => answer.is_clear)
+
+  arrival = answers.find_where(answer => answer.state == :on_target) else panic("it should arrive")
+  poses = path(pose(180.0, 70.0), answers[..arrival + 1])
+  expect reversals(poses.map(angles => angles.azimuth)) <= 4
+  expect reversals(poses.map(angles => angles.elevation)) <= 4
+}
+
+test "a mirror that has to pass close to the tower isn't sent back after each step" {
+  var rig = lying_flat(1_802_332_800, 240.0, -110.0, Travel { min: -245.0, max: 115.0 })
+  answers = rig.run_safely(24)
+  expect rig.hours_on_target(answers) >= 9.0
+
+  poses = path(pose(-65.0, 90.0), answers)
+  var undone = 0
+  for i in 2..poses.size {
+    is_back = poses[i].azimuth.is_near(poses[i - 2].azimuth, 1e-6)
+      and poses[i].elevation.is_near(poses[i - 2].elevation, 1e-6)
+    if is_back and poses[i] != poses[i - 1] { undone += 1 }
+  }
+
+  expect undone <= 5
+}
