@@ -1,5 +1,5 @@
-// Steers mirrors through drawn days, and fails if any day has a step that isn't called clear. The
-// Stet tests trace the beams of clear steps, but are too slow to run this many.
+// Steers mirrors through drawn days. It fails if any has a step that isn't called clear, or drives a
+// motor back and forth. The Stet tests trace the beams of clear steps, but can't run this many.
 #define _DEFAULT_SOURCE  // For drand48.
 #include <math.h>
 #include <stdio.h>
@@ -96,20 +96,48 @@ static Day any_day(Kind kind) {
   return day;
 }
 
-typedef struct {
-  long unclear_steps;
-} Outcome;
+// A motor goes back and forth if it reverses this often within this many steps. A detour takes two
+// reversals, and a parking pose that changes on the way takes a few more.
+enum { TOO_MANY_REVERSALS = 10, WATCHED_STEPS = 60 };
 
-static Outcome run(Day day) {
-  Outcome outcome = {0};
-  for (int64_t now = day.midnight; now < day.midnight + DAY; now += day.tick) {
+// `reversed_at` is a ring that holds the steps of the latest reversals.
+typedef struct {
+  double last_change;
+  long reversals, reversed_at[TOO_MANY_REVERSALS];
+} Wear;
+
+static bool goes_back_and_forth(Wear *wear, double change, long step) {
+  bool reverses = change * wear->last_change < 0;
+  if (change != 0) wear->last_change = change;
+  if (!reverses) return false;
+
+  wear->reversed_at[wear->reversals++ % TOO_MANY_REVERSALS] = step;
+  return wear->reversals >= TOO_MANY_REVERSALS &&
+         step - wear->reversed_at[wear->reversals % TOO_MANY_REVERSALS] < WATCHED_STEPS;
+}
+
+// When each fault was first seen, or 0.
+typedef struct {
+  int64_t unclear, back_and_forth;
+} Faults;
+
+static Faults run(Day day) {
+  Faults faults = {0};
+  Wear turning = {0}, tilting = {0};
+  for (long step = 0; step < DAY / day.tick; step++) {
+    int64_t now = day.midnight + step * day.tick;
     heliostat_Steering steering = heliostat_steer(now, &day.site, &day.mirror, &RECEIVER,
                                                   &day.limits, &day.motors, day.tick, &day.tower);
     if (!steering.step.is_some) abort();
-    outcome.unclear_steps += !steering.is_clear;
-    day.motors.angles = steering.step.value;
+
+    heliostat_Pose from = day.motors.angles, to = steering.step.value;
+    bool is_worn = goes_back_and_forth(&turning, to.azimuth - from.azimuth, step);
+    is_worn |= goes_back_and_forth(&tilting, to.elevation - from.elevation, step);
+    if (is_worn && !faults.back_and_forth) faults.back_and_forth = now;
+    if (!steering.is_clear && !faults.unclear) faults.unclear = now;
+    day.motors.angles = to;
   }
-  return outcome;
+  return faults;
 }
 
 static void print_day(const Day *day) {
@@ -130,17 +158,20 @@ int main(int count, char **arguments) {
   }
 
   srand48(kind);
-  int days = atoi(arguments[2]), unclear_days = 0;
+  int days = atoi(arguments[2]), unclear = 0, back_and_forth = 0;
   for (int i = 0; i < days; i++) {
     Day day = any_day(kind);
-    Outcome outcome = run(day);
-    if (outcome.unclear_steps == 0) continue;
-
-    unclear_days++;
-    printf("Day %d had %ld steps that weren't clear.\n", i, outcome.unclear_steps);
-    print_day(&day);
+    Faults faults = run(day);
+    if (faults.unclear) printf("A step wasn't clear at %lld.\n", (long long)faults.unclear);
+    if (faults.back_and_forth) {
+      printf("A motor went back and forth at %lld.\n", (long long)faults.back_and_forth);
+    }
+    if (faults.unclear || faults.back_and_forth) print_day(&day);
+    unclear += faults.unclear != 0;
+    back_and_forth += faults.back_and_forth != 0;
   }
 
-  printf("Of %d %s days, %d had a step that wasn't clear.\n", days, KIND_NAMES[kind], unclear_days);
-  return unclear_days == 0 ? 0 : 1;
+  printf("Of %d %s days, %d had a step that wasn't clear, and %d a motor going back and forth.\n",
+         days, KIND_NAMES[kind], unclear, back_and_forth);
+  return unclear + back_and_forth == 0 ? 0 : 1;
 }
