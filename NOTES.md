@@ -58,8 +58,9 @@
 - A motor that has coasted past a limit is steered, and its beam is traced, from the angle that it
   reads. Where it would otherwise rest, it goes back to that limit, even if the mirror is held.
 - A step that ends at the goal is on target or parked, even if it isn't clear.
-- A turning mirror heads for where its target will be when it arrives. One that's to park heads for
-  the present parking pose.
+- A turning mirror heads for where it can first meet its target and keep up with it, even if that's
+  away from the present goal. If the target will be gone by then, it heads for where that will be
+  last. One that's to park heads for the present parking pose.
 - A target whose beam comes within 0.02° of the tower may count as having no clear way to it.
 - A mirror that has no way out for four hours still goes to its goal by clear steps, unless the
   tower would then catch its beam over a minute sooner.

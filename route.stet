@@ -1,6 +1,6 @@
 // Chooses a mirror's next step toward its goal. It only takes one that leaves it a way out.
 
-part escape
+part escape, meeting
 
 import ./heliostat
 import ./mount { Limits, Motors, Pose }
@@ -30,11 +30,8 @@ pub spec fn Planner.is_valid(self) -> Bool {
 // that was only just good enough in one call is still there in the next.
 const margin = F64(0.02).to_radians()
 
-// The looks that each search may take.
-const looks_for_route = 30_000
-
-// Aiming takes as long as this many looks.
-const goal_cost = 8
+// The looks that a search for a route may take. One that runs out may miss the last call's route.
+const looks_for_route = 75_000
 
 // `has_way` says whether the step is on a clear way to the goal.
 pub data Step { end: Pose, has_way: Bool, is_clear: Bool }
@@ -91,16 +88,17 @@ fn Planner.find_way(self) -> Pose? {
   if @step_to(@goal) == @goal and @scene.is_clear(@motors, @goal) { return @goal }
 
   var budget = Budget { looks: looks_for_route }
-  straight = @plan(@start(), :straight, edit budget)
-  if not @can_follow_goal(straight.end.time, edit budget) { return none }
-  if @is_route_clear(straight, edit budget) { return @step_to(straight.bend.pose) }
+  earliest = @meeting(@start(), :straight, @scene.tick, edit budget)
+  straight = @route(@start(), :straight, earliest)
+  if not @can_follow_goal(straight.end, edit budget) { return none }
+  if @is_route_clear(straight, edit budget) { return @step_to(earliest.pose) }
 
-  @find_detour(edit budget)
+  @find_detour(earliest.time, edit budget)
 }
 
 // Returns the first step of the quickest clear way that it finds, which is a move to a stop and
 // then a route. What's left of such a way is one too, so the next call can carry on with it.
-fn Planner.find_detour(self, edit budget: Budget) -> Pose? {
+fn Planner.find_detour(self, earliest: F64, edit budget: Budget) -> Pose? {
   claim if @is_valid() and result is some(step) { is_reachable(step, @limits) }
 
   var best: Pose? = none, soonest = F64.infinity()
@@ -109,8 +107,13 @@ fn Planner.find_detour(self, edit budget: Budget) -> Pose? {
     corner = if index == 0 { @start() } else { @leg(@start(), end) }
     if corner.time >= soonest or not @is_leg_clear(@start(), corner, edit budget) { continue }
 
-    for finish in [Finish.straight, :turn_first, :tilt_first] {
-      route = @plan(corner, finish, edit budget)
+    at_once = @meeting(corner, :straight, earliest, edit budget)
+    if at_once.time >= soonest { continue }
+
+    // Running one motor and then the other takes as long in either order.
+    in_turn = @meeting(corner, :turn_first, at_once.time, edit budget)
+    for finish in Finish.all {
+      route = @route(corner, finish, if finish is :straight { at_once } else { in_turn })
       if route.end.time >= soonest or not @is_route_clear(route, edit budget) { continue }
 
       step = @step_to(if index == 0 { route.bend.pose } else { end })
@@ -121,51 +124,27 @@ fn Planner.find_detour(self, edit budget: Budget) -> Pose? {
   best
 }
 
-// Returns a route to where the goal will be when the route's last tick begins. The present goal
-// wouldn't do: it's just above the tower, so the sun may soon carry its beam onto the tower.
-fn Planner.plan(self, from: Point, finish: Finish, edit budget: Budget) -> Route {
-  claim if @is_valid() and is_reachable(@limits.nearest(from.pose), @limits) {
-    is_reachable(result.bend.pose, @limits)
-  }
-
-  var route = @route(from, finish, @goal), time = from.time
-  for _ in 0..9 {
-    if not budget.spend(goal_cost) { break }
-
-    route = @route(from, finish, @goal_at(time) else break)
-    last_tick = route.end.time - @scene.tick
-    if time - @scene.tick <= last_tick <= time { break }
-    time = last_tick
-  }
-
-  route
-}
-
-fn Planner.route(self, from: Point, finish: Finish, goal: Pose) -> Route {
+// A mirror that gets to the goal before its time rests there until then.
+fn Planner.route(self, from: Point, finish: Finish, goal: Point) -> Route {
   rest = @limits.nearest(from.pose)
   bend = @leg(from, match finish {
-    :straight => goal
-    :turn_first => Pose { ..rest, azimuth: goal.azimuth }
-    :tilt_first => Pose { ..rest, elevation: goal.elevation }
+    :straight => goal.pose
+    :turn_first => Pose { ..rest, azimuth: goal.pose.azimuth }
+    :tilt_first => Pose { ..rest, elevation: goal.pose.elevation }
   })
 
-  Route { from, bend, end: if finish is :straight { bend } else { @leg(bend, goal) } }
+  end = if finish is :straight { bend } else { @leg(bend, goal.pose) }
+  Route { from, bend, end: Point { ..end, time: max(end.time, goal.time) } }
+}
+
+fn Planner.arrival(self, from: Point, finish: Finish, pose: Pose) -> F64 {
+  @route(from, finish, Point { pose, time: 0.0 }).end.time
 }
 
 // It's no use arriving if the very next step has to be away from the goal.
-fn Planner.can_follow_goal(self, time: F64, edit budget: Budget) -> Bool {
-  arrival = Point { pose: @goal_at(time - @scene.tick) else @goal, time }
-  next = Point { pose: @goal_at(time) else arrival.pose, time: time + @scene.tick }
+fn Planner.can_follow_goal(self, arrival: Point, edit budget: Budget) -> Bool {
+  next = Point { pose: @goal_at(arrival.time) else arrival.pose, time: arrival.time + @scene.tick }
   @is_leg_clear(arrival, next, edit budget)
-}
-
-// Returns where a moving goal will be, or none if the mirror is to park now or then.
-fn Planner.goal_at(self, time: F64) -> Pose? {
-  claim if result is some(pose) { is_reachable(pose, @limits) }
-
-  target = try @target
-  position = sun.position_at(@scene.now + time, @scene.site)
-  heliostat.tracking_pose(position, target, @limits) catch _ { return none }
 }
 
 // A mirror only gets a new step at each tick, so a leg takes a whole number of them.
