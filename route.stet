@@ -58,13 +58,16 @@ fn Planner.rest(self) -> Pose { @limits.nearest(@motors.angles) }
 fn Planner.propose(self) -> (Pose, Bool) {
   claim if @is_valid() { is_reachable(result.0, @limits) }
 
-  step = @find_way() else return (@hold(@escape()), false)
-  safe_until = @safe_until(@after(step))
-  if safe_until >= foresight { return (step, true) }
+  way = @find_way() else return (@hold(@escape()), false)
+
+  // Without a way out from the end too, a mirror would set off, be sent back, and set off again.
+  var safe_until = @safe_until(@after(way.step))
+  if way.end.time > @scene.tick { safe_until = min(safe_until, @safe_until(way.end)) }
+  if safe_until >= foresight { return (way.step, true) }
 
   // If the tower will catch the beam anyway, it's enough that going doesn't make that sooner.
   escape = @escape()
-  if is_as_long(safe_until, escape.lasts) { (step, true) } else { (@hold(escape), false) }
+  if is_as_long(safe_until, escape.lasts) { (way.step, true) } else { (@hold(escape), false) }
 }
 
 // Where a mirror is at the start of a tick.
@@ -80,28 +83,34 @@ fn Planner.start(self) -> Point { Point { pose: @motors.angles, time: 0.0 } }
 
 fn Planner.after(self, step: Pose) -> Point { Point { pose: step, time: @scene.tick } }
 
-// Returns the first step of a clear way to the goal.
-fn Planner.find_way(self) -> Pose? {
-  claim if @is_valid() and result is some(step) { is_reachable(step, @limits) }
+// The first step of a clear way to the goal, and where that way ends.
+data Way { step: Pose, end: Point }
+
+fn Planner.find_way(self) -> Way? {
+  claim if @is_valid() and result is some(way) { is_reachable(way.step, @limits) }
 
   // On most calls the mirror can be at its goal, or can drive straight there.
-  if @step_to(@goal) == @goal and @scene.is_clear(@motors, @goal) { return @goal }
+  if @step_to(@goal) == @goal and @scene.is_clear(@motors, @goal) {
+    return Way { step: @goal, end: @after(@goal) }
+  }
 
   var budget = Budget { looks: looks_for_route }
   earliest = @meeting(@start(), :straight, @scene.tick, edit budget)
   straight = @route(@start(), :straight, earliest)
   if not @can_follow_goal(straight.end, edit budget) { return none }
-  if @is_route_clear(straight, edit budget) { return @step_to(earliest.pose) }
+  if @is_route_clear(straight, edit budget) {
+    return Way { step: @step_to(earliest.pose), end: straight.end }
+  }
 
   @find_detour(earliest.time, edit budget)
 }
 
-// Returns the first step of the quickest clear way that it finds, which is a move to a stop and
-// then a route. What's left of such a way is one too, so the next call can carry on with it.
-fn Planner.find_detour(self, earliest: F64, edit budget: Budget) -> Pose? {
-  claim if @is_valid() and result is some(step) { is_reachable(step, @limits) }
+// Returns the quickest clear way that it finds, which is a move to a stop and then a route. What's
+// left of such a way is one too, so the next call can carry on with it.
+fn Planner.find_detour(self, earliest: F64, edit budget: Budget) -> Way? {
+  claim if @is_valid() and result is some(way) { is_reachable(way.step, @limits) }
 
-  var best: Pose? = none, soonest = F64.infinity()
+  var best: Way? = none, soonest = F64.infinity()
   for index in 0..stop_count {
     end = stop(@rest(), @limits, index) else continue
     corner = if index == 0 { @start() } else { @leg(@start(), end) }
@@ -117,7 +126,7 @@ fn Planner.find_detour(self, earliest: F64, edit budget: Budget) -> Pose? {
       if route.end.time >= soonest or not @is_route_clear(route, edit budget) { continue }
 
       step = @step_to(if index == 0 { route.bend.pose } else { end })
-      (best, soonest) = (step, route.end.time)
+      (best, soonest) = (Way { step, end: route.end }, route.end.time)
     }
   }
 

@@ -422,6 +422,18 @@ fn path(start: Pose, answers: [Steering]) -> List<Pose> {
   [start] + answers.filter_map(answer => answer.step)
 }
 
+// Returns how many steps take the motors back to where they were before the previous one.
+fn steps_undone(poses: [Pose]) -> Int {
+  var count = 0
+  for i in 2..poses.size {
+    is_back = poses[i].azimuth.is_near(poses[i - 2].azimuth, 1e-6)
+      and poses[i].elevation.is_near(poses[i - 2].elevation, 1e-6)
+    if is_back and poses[i] != poses[i - 1] { count += 1 }
+  }
+
+  count
+}
+
 // The aim is at 354° when the mirror sets off, and goes past 360° to 0° before it could get there.
 test "a mirror keeps on its way to a target that's about to jump by a whole turn" {
   var rig = Rig { ..usual(180.0, 70.0), time: 1_809_435_795 }
@@ -440,13 +452,14 @@ test "a mirror that has to pass close to the tower isn't sent back after each st
   answers = rig.run_safely(24)
   expect rig.hours_on_target(answers) >= 9.0
 
-  poses = path(pose(-65.0, 90.0), answers)
-  var undone = 0
-  for i in 2..poses.size {
-    is_back = poses[i].azimuth.is_near(poses[i - 2].azimuth, 1e-6)
-      and poses[i].elevation.is_near(poses[i - 2].elevation, 1e-6)
-    if is_back and poses[i] != poses[i - 1] { undone += 1 }
-  }
+  expect steps_undone(path(pose(-65.0, 90.0), answers)) <= 5
+}
 
-  expect undone <= 5
+test "a mirror that has left its target doesn't turn back until it could stay there" {
+  var rig = lying_flat(1_811_975_000, -218.8, 93.8, Travel { min: 78.0, max: 148.0 })
+  rig.site.latitude = 4.457
+  rig.tick = 2
+  rig.motors = Motors { angles: pose(94.0, 81.0), azimuth_speed: 1.0, elevation_speed: 0.1 }
+  rig.plant.tower = Tower { radius: 12.0, foot: 0.0, top: 120.0 }
+  expect steps_undone(path(pose(94.0, 81.0), rig.run_safely(2))) <= 1
 }
