@@ -32,6 +32,8 @@
 15. The allowance for coasting changes no answer for motors that are within their travel.
 16. A mirror gives up time on target, or its rest, before it lets the sun trap its beam against the
     tower.
+17. A mirror that's said to be turning gets on toward its goal, and doesn't go back and forth on the
+    spot.
 
 ## Other rules
 - If several reasons to park apply, the first in `Reason`'s order is given, except that `bad_tower`
@@ -61,6 +63,8 @@
 - A turning mirror heads for where it can first meet its target and keep up with it, even if that's
   away from the present goal. If the target will be gone by then, it heads for where that will be
   last. One that's to park heads for the present parking pose.
+- A mirror that would arrive no later by resting first than by a detour rests, and is `held`. So is
+  one that's waiting for its target to come to it.
 - A target whose beam comes within 0.02° of the tower may count as having no clear way to it.
 - A mirror that has no way out for four hours still goes to its goal by clear steps, unless the
   tower would then catch its beam over a minute sooner.

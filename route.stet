@@ -30,10 +30,12 @@ pub spec fn Planner.is_valid(self) -> Bool {
 // that was only just good enough in one call is still there in the next.
 const margin = F64(0.02).to_radians()
 
-// The looks that a search for a route may take. One that runs out may miss the last call's route.
+// The looks that each search may take. One that runs out may miss the route that the last call
+// took.
 const looks_for_route = 75_000
+const looks_for_waiting = 3000
 
-// `has_way` says whether the step is on a clear way to the goal.
+// `has_way` says whether the step moves along a clear way to the goal.
 pub data Step { end: Pose, has_way: Bool, is_clear: Bool }
 
 // The searches only propose a step. It's judged here, whatever they think of it.
@@ -44,7 +46,9 @@ pub fn Planner.next_step(self) -> Step {
 
   (toward, has_way) = @propose()
   end = @step_to(toward)
-  if @scene.is_clear(@motors, end) { return Step { end, has_way, is_clear: true } }
+  if @scene.is_clear(@motors, end) {
+    return Step { end, has_way: has_way and end != @rest(), is_clear: true }
+  }
 
   can_rest = @scene.is_clear(@motors, @rest())
   Step { end: if can_rest { @rest() } else { end }, has_way: false, is_clear: can_rest }
@@ -102,7 +106,24 @@ fn Planner.find_way(self) -> Way? {
     return Way { step: @step_to(earliest.pose), end: straight.end }
   }
 
-  @find_detour(earliest.time, edit budget)
+  // A detour may only pass the time until the tower is out of the way. It's better to rest, then.
+  detour = try @find_detour(earliest.time, edit budget)
+  if @can_wait_for(detour.end) { Way { step: @rest(), end: detour.end } } else { detour }
+}
+
+// Returns whether the mirror could rest first, and still be there in time by a clear route.
+fn Planner.can_wait_for(self, end: Point) -> Bool {
+  var budget = Budget { looks: looks_for_waiting }
+  for finish in Finish.all {
+    rested = Point { pose: @rest(), time: end.time - @arrival(@start(), finish, end.pose) }
+    if rested.time >= @scene.tick
+        and @is_route_clear(@route(rested, finish, end), edit budget)
+        and @is_leg_clear(@start(), rested, edit budget) {
+      return true
+    }
+  }
+
+  false
 }
 
 // Returns the quickest clear way that it finds, which is a move to a stop and then a route. What's

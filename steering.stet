@@ -7,7 +7,7 @@ part of heliostat
 // zeroed says to park, and has no step.
 pub type State =
   | parked     // It's at its parking pose. Or else the input is bad, and there's no step.
-  | held       // No clear way to the goal was found. It may still move, to keep its beam clear.
+  | held       // It can't safely head for the goal yet. It may still move, to keep its beam clear.
   | turning    // It's on its way to the goal.
   | on_target  // It's at the angles that `aim` gives.
 
@@ -105,6 +105,11 @@ export fn steer(
   claim if result.step is not none and not result.is_clear {
     result.state != :turning
       and not scene.is_clear(motors, rules.resting_pose(motors.angles, limits))
+  }
+
+  // **Waiting.** A mirror that rests is never said to be turning.
+  claim if result.state == :turning {
+    result.step is some(step) and step != rules.resting_pose(motors.angles, limits)
   }
 
   claim terminates

@@ -463,3 +463,12 @@ test "a mirror that has left its target doesn't turn back until it could stay th
   rig.plant.tower = Tower { radius: 12.0, foot: 0.0, top: 120.0 }
   expect steps_undone(path(pose(94.0, 81.0), rig.run_safely(2))) <= 1
 }
+
+// It's lying flat while the tower's side passes the way down to its parking pose.
+test "a mirror rests until the tower is out of its way, and doesn't pass the time by turning" {
+  var rig = lying_flat(1_805_323_000, -225.3, -125.1, Travel { min: 1.0, max: 121.0 })
+  rig.motors.angles = pose(120.0, 84.0)
+  answers = rig.run_safely(1)
+  expect steps_undone(path(pose(120.0, 84.0), answers)) <= 1
+  expect answers.last() == parked_at(pose(61.0, 45.0), :out_of_reach)
+}
