@@ -148,14 +148,25 @@ roof.
 - A mirror is also held while its beam would drift from the target onto the tower within a tick. A
   shorter tick helps.
 
-**Pad the tower for the beam's width.** Steering only follows the middle of the beam, and may let it
-graze the tower that it's given. Add this to the radius and the top, and take it from the
-foot: half the mirror's diagonal, and for each 100 m to the tower's top, 0.47 m for the sun's width
-and 0.21 m for the error under Accuracy. Add more for the mount's own errors, and for the top of a
-tower that's seen steeply, divide by the cosine of that angle. For a mirror with a 2 m diagonal at
-400 m, that's 3.9 m, and 4.2 m at the top. The top can't pass the receiver, and once it hides the
-receiver's center the mirror parks for `tower_in_the_way`. So if the padding doesn't fit there, stop
-the top lower, and shield the part of the tower that's just under the receiver.
+**A wrong clock can light the tower for hours, with no alarm.** Steering can't know that its time is
+wrong, and judges the beam from where the sun would be. With a clock that's 90 s fast, the beam of a
+mirror 900 m east is on the demo's tower for over three hours of a December day, and is called on
+target and clear. So keep the clock right, and pad the tower for as much as it may be wrong.
+
+**Pad the tower for the beam's width, and for the clock.** Steering only follows the middle of the
+beam, and may let it graze the tower that it's given. Add all of these to the radius and the top,
+and take them from the foot:
+- Half the mirror's diagonal.
+- For each 100 m to the tower's top, 0.47 m for the sun's width and 0.21 m for the error under
+  Accuracy.
+- For each 100 m to the tower's top, 0.008 m for each second that the clock may be wrong. For 90 s
+  at 900 m, that alone is 6.6 m.
+
+Add more for the mount's own errors, and for the top of a tower that's seen steeply, divide by the
+cosine of that angle. For a mirror with a 2 m diagonal at 400 m and an exact clock, that's 3.9 m,
+and 4.2 m at the top. The top can't pass the receiver, and once it hides the receiver's center the
+mirror parks for `tower_in_the_way`. So if the padding doesn't fit there, either let the mirror
+park, or stop the top lower and shield the part of the tower that's just under the receiver.
 
 **The slowest call measured took 7.7 ms,** on one core of an Intel Xeon server, and a usual one
 takes under 0.01 ms. test/timing.sh searches for slow calls. Each search has a fixed budget, which
@@ -217,7 +228,7 @@ that it's large enough for the rest:
 The library doesn't know about wind or shadows, and aiming doesn't know the tower's width. A plant
 that only aims has to check that no mirror is within four times the tower's radius, since one that
 is can light it with a beam that's called clear. Nor can the library tell that a clock is wrong, if
-its time is in range.
+its time is in range, and that can light the tower (see Steer it).
 
 ## What's proved, and what isn't
 

@@ -472,3 +472,34 @@ test "a mirror rests until the tower is out of its way, and doesn't pass the tim
   expect steps_undone(path(pose(120.0, 84.0), answers)) <= 1
   expect answers.last() == parked_at(pose(61.0, 45.0), :out_of_reach)
 }
+
+// Runs the mirror that's 900 m east for a day, with a clock that's 90 s fast and this tower.
+// Returns the answers for the ticks whose beam, traced from the sun at the true time, meets the
+// usual tower.
+fn lit_with_fast_clock(tower: Tower) -> List<Steering> {
+  var rig = lying_flat(1_829_377_800 + 90, 900.0, 0.0, Travel { min: 0.0, max: 360.0 })
+  real = rig.plant
+  rig.plant.tower = tower
+
+  var lit = List<Steering>()
+  for _ in 0..24 * 3600 / rig.tick {
+    before = copy rig
+    answer = rig.advance(1)
+    if tower.top == 150.0 and before.aim() is :track(_) {
+      expect answer.reason == :tower_in_the_way
+    }
+
+    beams = tracer.beams(before.time - 90, rig.site, before.motors, rig.motors.angles, rig.tick, 5)
+    if beams.any(beam => real.is_lit_by(beam)) { lit.push(answer) }
+  }
+
+  lit
+}
+
+test "a clock that's 90 s fast lights the tower for hours unawares, unless it's padded for that" {
+  lit = lit_with_fast_clock(Tower { radius: 5.0, foot: 0.0, top: 146.0 })
+  expect lit.count(answer => answer.state == :on_target and answer.is_clear) * 5 > 3 * 3600
+
+  // README.md's padding for 90 s at 912 m is 6.6 m, and the top stops at the receiver.
+  expect lit_with_fast_clock(Tower { radius: 11.6, foot: -6.6, top: 150.0 }).is_empty()
+}
