@@ -94,11 +94,13 @@ fn Planner.find_way(self) -> Way? {
   claim if @is_valid() and result is some(way) { is_reachable(way.step, @limits) }
 
   // On most calls the mirror can be at its goal, or can drive straight there.
-  if @step_to(@goal) == @goal and @scene.is_clear(@motors, @goal) {
+  var budget = Budget { looks: looks_for_route }
+  if @step_to(@goal) == @goal
+      and @scene.is_clear(@motors, @goal)
+      and (not @is_joining_target() or @can_follow_goal(@after(@goal), edit budget)) {
     return Way { step: @goal, end: @after(@goal) }
   }
 
-  var budget = Budget { looks: looks_for_route }
   earliest = @meeting(@start(), :straight, @scene.tick, edit budget)
   straight = @route(@start(), :straight, earliest)
   if not @can_follow_goal(straight.end, edit budget) { return none }
@@ -169,6 +171,11 @@ fn Planner.route(self, from: Point, finish: Finish, goal: Point) -> Route {
 
 fn Planner.arrival(self, from: Point, finish: Finish, pose: Pose) -> F64 {
   @route(from, finish, Point { pose, time: 0.0 }).end.time
+}
+
+// Returns whether there was a target in the last tick, and the mirror isn't on that.
+fn Planner.is_joining_target(self) -> Bool {
+  @goal_at(-@scene.tick) is some(last) and last != @motors.angles
 }
 
 // It's no use arriving if the very next step has to be away from the goal.

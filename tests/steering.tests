@@ -503,3 +503,14 @@ test "a clock that's 90 s fast lights the tower for hours unawares, unless it's 
   // README.md's padding for 90 s at 912 m is 6.6 m, and the top stops at the receiver.
   expect lit_with_fast_clock(Tower { radius: 11.6, foot: -6.6, top: 150.0 }).is_empty()
 }
+
+// It can reach its target in one step, but the step after that would clip the tower.
+test "a mirror doesn't go on and off a target that it can't follow" {
+  var rig = lying_flat(1_816_123_020, -229.54, 34.52, Travel { min: 0.0, max: 360.0 })
+  rig.site = Site { latitude: 27.972, longitude: -69.48 }
+  rig.tick = 60
+  rig.limits.elevation = Travel { min: 10.0, max: 80.0 }
+  rig.motors = Motors { angles: pose(225.0, 70.0), azimuth_speed: 3.0, elevation_speed: 0.05 }
+  poses = path(pose(225.0, 70.0), rig.run_safely(1))
+  expect reversals(poses.map(angles => angles.elevation)) <= 4
+}
