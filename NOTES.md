@@ -1,13 +1,9 @@
 # Notes
 
 ## Open questions
-- **What should a motor get if it's too slow to come back within its travel in one tick?** At 0.01°
-  a second and a tick of 5 s, every step from 0.09° past a limit is either past the travel or beyond
-  the speed. Rule 11 outranks the allowance for coasting, so that's still `bad_motors`. It can't
-  happen if the motor runs over 0.1° in a tick.
-- **Should a motor that has coasted be brought back if that lights the tower?** Its beam may be just
-  clear where it stands, but rule 4 forbids a step that stays there. If no clear step is found, it's
-  steered like any beam that's about to meet the tower, and the step isn't called clear.
+- **Do rules 16 and 17 have to hold for the slowest motors and the tightest travel?** A call may only
+  take 20 ms, so its searches are cut short, and some travel may leave no safe pose. README.md
+  says which traps are left, and how often drawn days break each rule.
 
 ## Rules that must always hold
 1. When a mirror is said to be on target, its light lands on the receiver, in either hemisphere and
@@ -58,7 +54,8 @@
 - A tower's top may be level with its foot or with the receiver. A line or a beam that only touches
   the tower meets it, so a top that's level with the receiver is always in the way.
 - A motor that has coasted past a limit is steered, and its beam is traced, from the angle that it
-  reads. Where it would otherwise rest, it goes back to that limit, even if the mirror is held.
+  reads. Where it would otherwise rest, it goes back to that limit, even if the mirror is held. It's
+  brought back even if no clear step is found, and that step isn't called clear.
 - A step that ends at the goal is on target or parked, even if it isn't clear.
 - A turning mirror heads for where it can first meet its target and keep up with it, even if that's
   away from the present goal. If the target will be gone by then, it heads for where that will be

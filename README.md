@@ -28,7 +28,7 @@ reads `TOWER LIT`. Steering's own verdict covers the instants between, and a sun
 
 The demo exits with 1 if a mirror has any second on the tower, a tick that isn't called clear, or a
 beam on target that misses by over 4 m, and with 2 for bad arguments. Every day of 2027 exits with 0
-at both sites above, and no mirror has over 8 minutes less on target than with `--straight`. The
+at both sites above, and no mirror has over 5 minutes less on target than with `--straight`. The
 mirrors begin the day lying flat, so under a midnight sun a beam may begin on the tower.
 
 With `--straight` as the first argument, the motors drive straight to each pose that aiming gives.
@@ -121,7 +121,7 @@ int main(void) {
 | `step` | Where to send the motors in this tick. Both have to start at once, run at full speed and stop on arriving. With bad input there's none, the state is `parked`, and nothing is called clear |
 | `goal` | The pose that aiming gives, or the parking pose. With `bad_limits` there's none |
 | `reason` | Why to park, if the goal is to |
-| `state` | `on_target` or `parked` if the step ends at the goal. Otherwise `turning`, or `held` if no clear way there was found |
+| `state` | `on_target` or `parked` if the step ends at the goal. Otherwise `turning` if it moves along a clear way there, and `held` if none was found or the mirror is waiting for one |
 | `is_clear` | The middle of the beam misses the tower at every instant of the tick. A step that stays 0.1° from it is always called clear, and most that are nearer are too |
 
 **A motor may coast up to 0.1° past either end of its travel.** At exactly 0.1°, rounding may go
@@ -139,6 +139,8 @@ roof.
 - A route goes over, beside or below the tower, whichever is quickest of those that are tried. Each
   begins with one move, and then runs the motors together or one after the other. So a mirror can
   be held though a more winding way exists.
+- A mirror keeps on its way, or waits. It heads for where it can first meet its target, so if that's
+  about to jump by a whole turn, it may turn away from the present `goal`.
 - **Steering looks four hours ahead.** A mirror keeps a way out, which is one or two moves to a pose
   where it could rest, clear for that long. It leaves its target or its parking pose early if it
   would lose that, and a held mirror moves as soon as resting wouldn't last. If no way out lasts,
@@ -147,6 +149,28 @@ roof.
   then.
 - A mirror is also held while its beam would drift from the target onto the tower within a tick. A
   shorter tick helps.
+
+**No search sees every trap.** These can still light the tower, with `is_clear` false:
+- Travel that's so tight that the sun carries the tower across all of it, or a start in a trap.
+- A trap that has to be left over four hours before the tower gets to the beam.
+- One whose way out takes three moves, or ends between the poses that are tried, or isn't found
+  within a call's budget.
+- A motor that's slower than the speed that's passed, since a mirror stays on target until the last
+  tick at which it can get away.
+
+slow/days.sh steers 4,000 drawn days of each kind below, with the mirror starting parked at night. A
+day counts as lit if any step isn't called clear, and as going back and forth if a motor reverses
+ten times within 60 steps.
+
+| Kind of day | Lit | Back and forth |
+|-|-|-|
+| The demo's sites, motors and tower, with mirrors 150 m to 1 km out and 70° to 360° of azimuth travel | 0 | 0 |
+| The same, with an aim that passes within about 1° of straight up | 0 | 0 |
+| That aim at latitudes up to 45°, with speeds from 0.05° a second, ticks of 2 s to 60 s and a tower up to 12 m in radius | 0 | 0 |
+| The same, with speeds from 0.01° a second, 6° to 180° of azimuth travel and tight elevation travel | 33 | 4 |
+
+Of the 33, all but two had 20° of azimuth travel or less. The 4 each had a motor that runs at 0.01°
+a second, and went back and forth by about 0.1°.
 
 **A wrong clock can light the tower for hours, with no alarm.** Steering can't know that its time is
 wrong, and judges the beam from where the sun would be. With a clock that's 90 s fast, the beam of a
@@ -168,7 +192,7 @@ and 4.2 m at the top. The top can't pass the receiver, and once it hides the rec
 mirror parks for `tower_in_the_way`. So if the padding doesn't fit there, either let the mirror
 park, or stop the top lower and shield the part of the tower that's just under the receiver.
 
-**The slowest call measured took 7.7 ms,** on one core of an Intel Xeon server, and a usual one
+**The slowest call measured took 10.4 ms,** on one core of an Intel Xeon server, and a usual one
 takes under 0.01 ms. test/timing.sh searches for slow calls. Each search has a fixed budget, which
 limits the time for any input. A call's own frames take about 2.5 KB of stack.
 
@@ -278,7 +302,8 @@ means:
 - No step is past a motor's travel, or beyond its speed.
 - It says on target only at the angles that aiming gives for the start of the tick. The beam's drift
   during the tick isn't covered, and reaches about 4 m at 1 km in a tick of 60 s.
-- A step is on target or parked exactly when it ends at the goal, whether or not it's clear.
+- A step is on target or parked exactly when it ends at the goal, whether or not it's clear. One
+  that leaves the motors at rest is never called `turning`.
 - There's a step exactly when all of the input is in range. A motor that has coasted up to 0.1° is
   in range if it can be back in one tick. With no step, the state is parked, and nothing is called
   clear.
@@ -298,12 +323,13 @@ it means:
 
 **Only tested:**
 - That a step which passes the step check misses the tower at every instant, and that one which
-  stays 0.1° away passes. A separate ray tracer tries thousands of steps that graze random towers.
+  stays 0.1° away passes. A separate ray tracer tries thousands of steps that graze random towers,
+  by day and at dawn and dusk.
 - That `tower_in_the_way`'s formula finds when the line meets the tower.
-- That steering finds a way, avoids traps and gets off the tower promptly. slow/year.sh runs the
-  demo on every day of 2027 at both sites. With slow motors or tight travel, a mirror that starts in
-  a trap may not get out. REVIEWS.md has cases where a mirror is driven back and forth for minutes,
-  or held for hours.
+- That steering finds a way, avoids traps, doesn't go back and forth, and gets off the tower
+  promptly. slow/year.sh runs the demo on every day of 2027 at both sites, and the drawn days under
+  Steer it show where this fails. A mirror can also be held for hours, though a way exists.
+- That the padding for a wrong clock keeps a beam off the tower, for one mirror on one day.
 - That the allowance for coasting changes no answer for motors within their travel. It was compared
   once with the version before it, bit for bit, on 400,000 random calls.
 - That no call takes over 20 ms.
