@@ -1,8 +1,8 @@
 # Notes
 
 ## Open questions
-- **Do rules 16 and 17 have to hold for the slowest motors and the tightest travel?** A call may only
-  take 20 ms, so its searches are cut short, and some travel may leave no safe pose. README.md
+- **Do rules 16 and 17 have to hold for the slowest motors and the tightest travel?** A call may
+  only take 20 ms, so its searches are cut short, and some travel may leave no safe pose. README.md
   says which traps are left, and how often drawn days break each rule.
 
 ## Rules that must always hold

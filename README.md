@@ -170,7 +170,7 @@ ten times within 60 steps.
 | The same, with speeds from 0.01° a second, 6° to 180° of azimuth travel and tight elevation travel | 33 | 4 |
 
 Of the 33, all but two had 20° of azimuth travel or less. The 4 each had a motor that runs at 0.01°
-a second, and went back and forth by about 0.1°.
+a second, and went back and forth by 0.1° or less.
 
 **A wrong clock can light the tower for hours, with no alarm.** Steering can't know that its time is
 wrong, and judges the beam from where the sun would be. With a clock that's 90 s fast, the beam of a

@@ -30,8 +30,7 @@ pub spec fn Planner.is_valid(self) -> Bool {
 // that was only just good enough in one call is still there in the next.
 const margin = F64(0.02).to_radians()
 
-// The looks that each search may take. One that runs out may miss the route that the last call
-// took.
+// The looks that each search may take. One that runs out may miss the last call's route.
 const looks_for_route = 75_000
 const looks_for_waiting = 3000
 

@@ -26,8 +26,7 @@ pub fn stop(from: Pose, limits: Limits, index: Int) -> Pose? {
 }
 
 // Returns a pose to go on to after a move from `from` to `corner`, by running one motor to an end
-// of its travel. Returns none unless the other motor ran in that move, since one move would then
-// do.
+// of its travel. Returns none if the other motor didn't run, since a single move would then do.
 pub fn onward(from: Pose, corner: Pose, limits: Limits, side: Int) -> Pose? {
   proved require 0 <= side < 4
 

@@ -1,5 +1,5 @@
 #!/bin/sh
-# Steers 4,000 drawn days of each kind, which takes about a quarter of an hour, for the table in README.md.
+# Steers 4,000 drawn days of each kind, for the table in README.md. It takes about 12 minutes.
 set -eu
 
 stet build --lib c --freestanding heliostat.stet -o dist/all_days

@@ -1,5 +1,5 @@
-// Steers mirrors through drawn days. It fails if any has a step that isn't called clear, or drives a
-// motor back and forth. The Stet tests trace the beams of clear steps, but can't run this many.
+// Steers mirrors through drawn days. It fails if any has a step that isn't called clear, or sends
+// a motor back and forth. The Stet tests trace the beams of clear steps, but can't run this many.
 #define _DEFAULT_SOURCE  // For drand48.
 #include <math.h>
 #include <stdio.h>
@@ -48,7 +48,8 @@ static heliostat_Position place(double range, double azimuth) {
 // Returns a place from which a flat mirror's beam passes near the receiver at some time of the day.
 static heliostat_Position overhead_place(const Day *day, double nearest) {
   for (;;) {
-    heliostat_SunPosition sun = heliostat_sun_position(day->midnight + below(DAY), &day->site).value;
+    int64_t time = day->midnight + below(DAY);
+    heliostat_SunPosition sun = heliostat_sun_position(time, &day->site).value;
     double range = (RECEIVER.up - 3) / tan((sun.elevation + between(-2, 2)) * RADIANS_PER_DEGREE);
     if (range >= nearest && range <= 1000) return place(range, sun.azimuth);
   }
