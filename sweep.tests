@@ -44,6 +44,29 @@ test "the fastest motors can take a beam away from right beside the tower" {
   expect scene(noon, nevada, usual, 5).is_clear(at(beside, 10.0), away)
 }
 
+// Turning hardly moves the beam at first, but moves it ever faster as the mirror tilts.
+test "a step isn't clear if tilting from nearly flat speeds its beam across the tower" {
+  plant = Plant { ..usual, mirror: Position { ..usual.mirror, north: -460.0 } }
+  motors = Motors { angles: pose(175.0, 89.0), azimuth_speed: 10.0, elevation_speed: 0.25 }
+  step = pose(355.0, 84.0)
+  beams = tracer.beams(noon, nevada, motors, step, 20, 100)
+  expect not plant.is_lit_by(beams[0])
+  expect (F64(beams.count(beam => plant.is_lit_by(beam))) / 101.0).round() == 2.0
+  expect not scene(noon, nevada, plant, 20).is_clear(motors, step)
+}
+
+// The motor alone wouldn't bring the beam that far, so the check has to allow for the sun's drift.
+test "a step isn't clear if its beam only just meets the tower at the end of the tick" {
+  motors = at(pose(181.64, 20.0), 0.25)
+  (short, long) = (pose(180.40, 20.0), pose(180.39, 20.0))
+  expect not tracer.beams(noon, nevada, motors, short, 5, 100).any(beam => usual.is_lit_by(beam))
+  expect scene(noon, nevada, usual, 5).is_clear(motors, short)
+
+  expect tracer.beams(noon, nevada, motors, long, 5, 100).last() is some(end)
+    and usual.is_lit_by(end)
+  expect not scene(noon, nevada, usual, 5).is_clear(motors, long)
+}
+
 test "there's no beam while the sun is behind the mirror" {
   expect not can_rest(scene(noon, nevada, usual, 5), pose(180.0, 19.0))
   expect can_rest(scene(noon, nevada, usual, 5), pose(0.0, -19.0))

@@ -1,7 +1,7 @@
 // Tries steering on the usual plant, with its beams traced by the separate model.
 
 import /cylinder { Tower }
-import /heliostat { Reason, State, Steering }
+import /heliostat { Parking, Reason, State, Steering }
 import /mount { Limits, Motors, Pose, Travel }
 import /optics { Position }
 import /sun { Site, last_time }
@@ -513,4 +513,92 @@ test "a mirror doesn't go on and off a target that it can't follow" {
   rig.motors = Motors { angles: pose(225.0, 70.0), azimuth_speed: 3.0, elevation_speed: 0.05 }
   poses = path(pose(225.0, 70.0), rig.run_safely(1))
   expect reversals(poses.map(angles => angles.elevation)) <= 4
+}
+
+// Returns the minutes until the sun would bring the beam to the tower, if the motors rested.
+fn Rig.minutes_at_rest(self) -> Int? {
+  for minute in 0..24 * 60 {
+    beams = tracer.beams(@time + minute * 60, @site, @motors, @motors.angles, 60, 1)
+    if beams.any(beam => @plant.is_lit_by(beam)) { return minute }
+  }
+
+  none
+}
+
+test "a held mirror moves if resting wouldn't last four hours, and otherwise stays" {
+  (azimuth, minutes, end) = each((194.0, 230, 195.0), (196.0, 250, 196.0))
+  var rig = Rig { ..fenced_in(azimuth), time: 1_829_411_255 }
+  rig.limits.azimuth.min = 30.0
+  expect rig.minutes_at_rest() is some(found) and (found - minutes).abs() <= 5
+  expect rig.steer() == Steering {
+    state: :held,
+    step: pose(end, 20.0),
+    goal: pose(150.0, 20.0),
+    reason: :out_of_reach,
+    is_clear: true,
+  }
+}
+
+// If `meeting` didn't round the ticks that it tries, there would be 12 reversals.
+test "a mirror whose target comes within reach more than once keeps heading for the same meeting" {
+  var rig = lying_flat(1_828_771_200, 601.0, -254.5, Travel { min: -127.0, max: -7.0 })
+  rig.site.latitude = -3.7
+  rig.tick = 30
+  rig.limits.elevation = Travel { min: 10.0, max: 180.0 }
+  rig.motors = Motors { ..rig.motors, azimuth_speed: 0.1, elevation_speed: 3.0 }
+  rig.plant.tower = Tower { radius: 12.0, foot: 0.0, top: 120.0 }
+  poses = path(pose(-67.0, 90.0), rig.run_safely(24))
+  expect reversals(poses.map(angles => angles.azimuth)) <= 8
+}
+
+// A mirror that's due north of the tower, on the night before the usual day.
+fn north_of_tower(meters: F64) -> Rig {
+  lying_flat(1_829_377_800, 0.0, meters, Travel { min: 0.0, max: 360.0 })
+}
+
+test "a mirror that's just too near to see over the rim parks whenever aiming says to track" {
+  var rig = north_of_tower(182.0), ticks_to_track = 0
+  for _ in 0..24 * 3600 / rig.tick {
+    should_track = rig.aim() is :track(_)
+    answer = rig.advance(5)
+    expect answer.is_clear and (answer.reason == :tower_in_the_way) == should_track
+    if should_track { ticks_to_track += 1 }
+  }
+
+  expect F64(ticks_to_track * rig.tick) > 8.9 * 3600.0
+}
+
+test "a mirror whose aim only just clears the rim is held all day, with no reason and no alarm" {
+  var rig = north_of_tower(186.0)
+  answers = rig.run_safely(24)
+  expect answers.all(answer => answer.reason != :tower_in_the_way and answer.state != :on_target)
+
+  held = answers.count(answer => answer.state == :held and answer.reason is none)
+  expect F64(held * rig.tick) > 8.9 * 3600.0
+}
+
+test "a mirror whose aim clears the rim by a little more is on target all day" {
+  var rig = north_of_tower(192.0)
+  answers = rig.run_safely(24)
+  expect rig.hours_on_target(answers) > 8.9
+}
+
+test "a mirror leaves its target to unwind, though its travel would let it carry on" {
+  var one_turn = Rig { ..usual(170.0, 88.93), time: 1_829_418_400 }
+  one_turn.plant.mirror.north = -250.0
+  var two_turns = copy one_turn
+  two_turns.limits.azimuth.min = -360.0
+  expect one_turn.run_safely(1).all(answer => answer.state == :on_target)
+
+  answers = two_turns.run_safely(1)
+  expect answers[0].state == :on_target
+  expect 40.0 < two_turns.hours_on_target(answers) * 60.0 < 42.0
+}
+
+test "steering calls a parked beam that's just beside the tower clear, though aiming doesn't" {
+  var rig = fenced_in(180.5)
+  rig.limits.azimuth = Travel { min: 180.5, max: 180.5 }
+  stuck = pose(180.5, 20.0)
+  expect rig.steer() == parked_at(stuck, :out_of_reach)
+  expect rig.aim() == :park(Parking { reason: :out_of_reach, pose: stuck, is_beam_clear: false })
 }
