@@ -48,10 +48,10 @@ fn Planner.way_out(self, from: Point, room: F64, choice: Choice) -> WayOut {
   rest = @limits.nearest(from.pose)
   var best = WayOut { toward: rest, arrival: F64.infinity(), lasts: 0.0 }, longest = 0.0
   var budget = Budget { looks: looks_for_way_out }
-  for tried in 0..stop_count {
+  for tried in 0..stops.nearest_first.size {
     // A long move upward is the likeliest to do, and those come last.
-    index = if choice is :any { stop_count - 1 - tried } else { tried }
-    corner = @leg(from, stop(rest, @limits, index) else continue)
+    index = if choice is :any { stops.nearest_first.size - 1 - tried } else { tried }
+    corner = @leg(from, stops.nearest_first[index].pose(rest, @limits) else continue)
     if longest >= foresight and corner.time >= best.arrival { continue }
 
     found = @way_out_by(from, corner, room, edit budget)
@@ -75,10 +75,10 @@ fn Planner.way_out_by(self, from: Point, corner: Point, room: F64, edit budget: 
   first = @move(from.pose, corner.pose, from.time)
   var lasts = @scene.clear_until(first, from.time, until, room, edit budget) - from.time
   var arrival = corner.time
-  for side in 0..4 {
+  for heading in Heading.all {
     if from.time + lasts < corner.time or lasts >= foresight { break }
 
-    end = onward(@limits.nearest(from.pose), corner.pose, @limits, side) else continue
+    end = stops.onward(@limits.nearest(from.pose), corner.pose, @limits, heading) else continue
     second = @move(corner.pose, end, corner.time)
     longer = @scene.clear_until(second, corner.time, until, room, edit budget) - from.time
     if not is_as_long(lasts, longer) { (arrival, lasts) = (@leg(corner, end).time, longer) }
@@ -99,8 +99,8 @@ fn Planner.way_off(self) -> Pose {
   claim if @is_valid() { is_reachable(result, @limits) }
 
   var best = @rest(), least = F64.infinity(), budget = Budget { looks: looks_for_way_off }
-  for index in reverse 0..stop_count {
-    end = stop(@rest(), @limits, index) else continue
+  for stop in reverse stops.nearest_first {
+    end = stop.pose(@rest(), @limits) else continue
     move = @move(@motors.angles, end, 0.0)
     time = @time_off(move, min(least, respite), edit budget) else continue
 

@@ -6,7 +6,7 @@ import ./heliostat
 import ./mount { Limits, Motors, Pose }
 import ./optics { Direction }
 import ./rules { is_reachable }
-import ./stops { onward, stop, stop_count }
+import ./stops { Heading }
 import ./sun
 import ./sweep { Budget, Move, Scene }
 
@@ -133,9 +133,9 @@ fn Planner.find_detour(self, earliest: F64, edit budget: Budget) -> Way? {
   claim if @is_valid() and result is some(way) { is_reachable(way.step, @limits) }
 
   var best: Way? = none, soonest = F64.infinity()
-  for index in 0..stop_count {
-    end = stop(@rest(), @limits, index) else continue
-    corner = if index == 0 { @start() } else { @leg(@start(), end) }
+  for stop in stops.nearest_first {
+    end = stop.pose(@rest(), @limits) else continue
+    corner = if stop is :here { @start() } else { @leg(@start(), end) }
     if corner.time >= soonest or not @is_leg_clear(@start(), corner, edit budget) { continue }
 
     at_once = @meeting(corner, :straight, earliest, edit budget)
@@ -147,7 +147,7 @@ fn Planner.find_detour(self, earliest: F64, edit budget: Budget) -> Way? {
       route = @route(corner, finish, if finish is :straight { at_once } else { in_turn })
       if route.end.time >= soonest or not @is_route_clear(route, edit budget) { continue }
 
-      step = @step_to(if index == 0 { route.bend.pose } else { end })
+      step = @step_to(if stop is :here { route.bend.pose } else { end })
       (best, soonest) = (Way { step, end: route.end }, route.end.time)
     }
   }
