@@ -6,7 +6,7 @@ import ./cylinder { Outline, Tower }
 import ./mount { Limits, Motors, Pose }
 import ./optics { Direction, Position }
 import ./parking { Light }
-import ./route { Planner }
+import ./planner { Planner }
 import ./rules { is_reachable }
 import ./sun { Site, SunPosition, sun_position }
 import ./sweep { Scene }

@@ -1,7 +1,7 @@
 // Finds where and when a route meets a goal that moves with the sun. The present goal wouldn't do:
 // it's just above the tower, so the sun may soon carry its beam onto the tower.
 
-part of route
+part of planner
 
 // Aiming takes as long as this many looks.
 const goal_cost = 8
@@ -35,8 +35,8 @@ fn Planner.meeting(self, from: Point, finish: Finish, earliest: F64, edit budget
   Point { pose, time: last_tick + @scene.tick }
 }
 
-// Returns whether the tick that ends at this time has a target that the route can't reach by then,
-// or that would at once run away from the motors, as it does when it passes near straight up.
+// Returns whether the tick that ends at this time has a target that the approach can't reach by
+// then, or that would at once run away from the motors, as it does when it passes near straight up.
 fn Planner.is_too_soon(self, from: Point, finish: Finish, time: F64, edit budget: Budget) -> Bool {
   goal = @goal_at(time - @scene.tick) else return false
   if @arrival(from, finish, goal) > time { return true }

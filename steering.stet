@@ -136,7 +136,7 @@ export fn steer(
   step = planner.next_step()
   state: State = if step.end == end {
     if reason is none { :on_target } else { :parked }
-  } else if step.has_way {
+  } else if step.is_turning {
     :turning
   } else {
     :held

@@ -1,17 +1,13 @@
-// Keeps a mirror out of traps, and gets its beam off the tower. A way out is one or two moves to a
-// pose where the mirror could rest, with its beam off the tower for the next four hours.
+// Keeps a mirror out of traps. A way out is one or two moves to a pose where the mirror could rest,
+// with its beam off the tower for the next four hours.
 
-part of route
+part of planner
 
 // How many seconds a way out has to last. A trap can close hours before the tower gets to the beam.
 const foresight = 14_400.0
 
-// How many seconds a beam should stay off the tower, once it has got off.
-const respite = 1800.0
-
 // The looks that each search may take.
 const looks_for_way_out = 18_000
-const looks_for_way_off = 12_000
 
 // Where to drive first, when the last move ends, and how many seconds the beam stays off the tower,
 // up to `foresight`.
@@ -28,7 +24,7 @@ fn is_as_long(lasts: F64, other: F64) -> Bool { lasts >= max(other - 60.0, min(o
 fn Planner.safe_until(self, from: Point) -> F64 { from.time + @way_out(from, margin, :any).lasts }
 
 // Returns a way out from where the mirror is, which only cuts into the margin if it has to.
-fn Planner.escape(self) -> WayOut {
+fn Planner.best_way_out(self) -> WayOut {
   claim if @is_valid() { is_reachable(result.toward, @limits) }
 
   roomy = @way_out(@start(), margin, :quickest)
@@ -72,60 +68,17 @@ fn Planner.way_out_by(self, from: Point, corner: Point, room: F64, edit budget: 
   claim identical(result.toward, corner.pose)
 
   until = from.time + foresight
-  first = @move(from.pose, corner.pose, from.time)
+  first = @move(from, corner.pose)
   var lasts = @scene.clear_until(first, from.time, until, room, edit budget) - from.time
   var arrival = corner.time
   for heading in Heading.all {
     if from.time + lasts < corner.time or lasts >= foresight { break }
 
     end = stops.onward(@limits.nearest(from.pose), corner.pose, @limits, heading) else continue
-    second = @move(corner.pose, end, corner.time)
+    second = @move(corner, end)
     longer = @scene.clear_until(second, corner.time, until, room, edit budget) - from.time
     if not is_as_long(lasts, longer) { (arrival, lasts) = (@leg(corner, end).time, longer) }
   }
 
   WayOut { toward: corner.pose, arrival, lasts }
-}
-
-// Returns a pose to drive toward, for a mirror that isn't going to its goal.
-fn Planner.hold(self, escape: WayOut) -> Pose {
-  claim if @is_valid() and is_reachable(escape.toward, @limits) { is_reachable(result, @limits) }
-
-  if escape.lasts < @scene.tick { @way_off() } else { escape.toward }
-}
-
-// Returns the move that gets a beam off the tower soonest, for a mirror that has no clear step.
-fn Planner.way_off(self) -> Pose {
-  claim if @is_valid() { is_reachable(result, @limits) }
-
-  var best = @rest(), least = F64.infinity(), budget = Budget { looks: looks_for_way_off }
-  for stop in reverse stops.nearest_first {
-    end = stop.pose(@rest(), @limits) else continue
-    move = @move(@motors.angles, end, 0.0)
-    time = @time_off(move, min(least, respite), edit budget) else continue
-
-    // If the tower would catch the beam again, a somewhat slower move is better.
-    until = time + respite
-    lasts = @scene.clear_until(move, time, until, sweep.min_room, edit budget) >= until
-    cost = if lasts { time } else { 2.0 * time + 5.0 }
-    if cost <= least { (best, least) = (end, cost) }
-  }
-
-  best
-}
-
-// Returns about when a move gets the beam off the tower for the next two ticks, if that's by
-// `limit`.
-fn Planner.time_off(self, move: Move, limit: F64, edit budget: Budget) -> F64? {
-  var time = 0.0
-  while time <= limit and budget.spend(1) {
-    decreases budget.looks
-
-    enough = time + 2.0 * @scene.tick
-    lit = @scene.clear_until(move, time, enough, sweep.min_room, edit budget)
-    if lit >= enough { return time }
-    time = 1.25 * lit + 0.05
-  }
-
-  none
 }
