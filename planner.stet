@@ -78,7 +78,7 @@ fn Planner.propose(self) -> Proposal {
 
   // If the tower will catch the beam anyway, it's enough that going doesn't make that sooner.
   way_out = @best_way_out()
-  if is_as_long(safe_until, way_out.lasts) { follow } else { @hold(way_out) }
+  if lasts_as_long(@start(), safe_until, way_out.safe_until) { follow } else { @hold(way_out) }
 }
 
 // Returns the proposal for a mirror that isn't going to its goal.
@@ -87,7 +87,7 @@ fn Planner.hold(self, way_out: WayOut) -> Proposal {
     is_reachable(result.toward, @limits)
   }
 
-  toward = if way_out.lasts < @scene.tick { @move_off_tower() } else { way_out.toward }
+  toward = if way_out.safe_until < @scene.tick { @move_off_tower() } else { way_out.toward }
   Proposal { toward, is_on_route: false }
 }
 
