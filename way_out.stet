@@ -52,6 +52,8 @@ fn Planner.quickest_way_out(self) -> WayOut {
 
   var findings = Findings(@start(), @rest()), budget = Budget { looks: looks_for_way_out }
   for stop in stops.nearest_first {
+    invariant if @is_valid() { is_reachable(findings.best.toward, @limits) }
+
     at_stop = @leg(@start(), stop.pose(@rest(), @limits) else continue)
     if findings.has_one_that_lasts() and at_stop.time >= findings.best.arrival { continue }
 
