@@ -139,25 +139,40 @@ export fn aim(
 
   claim terminates
 
-  if not limits.is_valid() {
-    return :park(Parking { reason: :bad_limits, pose: none, is_beam_clear: false })
+  view = view_from(unix_seconds, site, mirror, receiver, limits) catch refused {
+    return :park(refused)
   }
 
-  target = optics.between(mirror, receiver) else return :park(Parking {
-    reason: :bad_position,
-    pose: parking.stow(limits),
-    is_beam_clear: false,
-  })
-
-  believed = if unix_seconds >= first_aim_time { sun_position(unix_seconds, site) } else { none }
-  sun = believed
-    else return park(if site.is_valid() { :bad_time } else { :bad_site }, :unknown, target, limits)
-
-  pose = tracking_pose(sun, target, limits) catch reason {
-    return park(reason, light_of(sun), target, limits)
+  pose = tracking_pose(view.sun, view.target, limits) catch reason {
+    return :park(park(reason, light_of(view.sun), view.target, limits))
   }
 
   :track(pose)
+}
+
+// The sun and the direction of the receiver, as one mirror sees them.
+data View { sun: SunPosition, target: Direction }
+
+// Fails with how to park if any of this input is bad. As a call, it would add about 1% to `aim`.
+inline fn view_from(
+  unix_seconds: Int,
+  site: Site,
+  mirror: Position,
+  receiver: Position,
+  limits: Limits,
+) -> View fails Parking {
+  if not limits.is_valid() {
+    fail Parking { reason: :bad_limits, pose: none, is_beam_clear: false }
+  }
+
+  target = optics.between(mirror, receiver)
+    else fail Parking { reason: :bad_position, pose: parking.stow(limits), is_beam_clear: false }
+
+  believed = if unix_seconds >= first_aim_time { sun_position(unix_seconds, site) } else { none }
+  sun = believed
+    else fail park(if site.is_valid() { :bad_time } else { :bad_site }, :unknown, target, limits)
+
+  View { sun, target }
 }
 
 pub fn tracking_pose(sun: SunPosition, target: Direction, limits: Limits) -> Pose fails Reason {
@@ -208,9 +223,9 @@ fn light_of(sun: SunPosition) -> Light {
   if sun.elevation < dark_elevation { :dark } else { :from(direction_of(sun)) }
 }
 
-fn park(reason: Reason, light: Light, target: Direction, limits: Limits) -> Command {
+fn park(reason: Reason, light: Light, target: Direction, limits: Limits) -> Parking {
   proved require rules.are_good_limits(limits)
 
   (pose, is_beam_clear) = parking.choose(limits, light, target)
-  :park(Parking { reason, pose, is_beam_clear })
+  Parking { reason, pose, is_beam_clear }
 }

@@ -6,10 +6,15 @@ part of heliostat
 // Where the mirror is once its step ends. `parked` comes first, so that an answer which C has only
 // zeroed says to park, and has no step.
 pub type State =
-  | parked     // It's at its parking pose. Or else the input is bad, and there's no step.
-  | held       // It can't safely head for the goal yet. It may still move, to keep its beam clear.
-  | turning    // It's on its way to the goal.
-  | on_target  // It's at the angles that `aim` gives.
+  // It's at its parking pose. Or else the input is bad, and there's no step.
+  | parked
+  // It has no safe way to the goal yet, or it's just waiting, for its target to come to it or for
+  // its way to clear. It may still move, to keep its beam off the tower.
+  | held
+  // It's on its way to the goal.
+  | turning
+  // It's at the angles that `aim` gives.
+  | on_target
 
 pub data Steering {
   state: State,
@@ -36,9 +41,9 @@ export fn steer(
   tower: Tower,
 ) -> Steering {
   spec aimed = aim(unix_seconds, site, mirror, receiver, limits)
-  spec old_fault = rules.input_fault(unix_seconds, site, mirror, receiver, limits)
+  spec aiming_fault = rules.input_fault(unix_seconds, site, mirror, receiver, limits)
   spec fault =
-    old_fault else rules.steering_fault(mirror, receiver, limits, motors, tick_seconds, tower)
+    aiming_fault else rules.steering_fault(mirror, receiver, limits, motors, tick_seconds, tower)
 
   // **Travel and speed.** No step is past a motor's travel, or beyond its speed.
   claim if result.step is some(step) {
@@ -75,7 +80,8 @@ export fn steer(
       none
     }
 
-  // **Goal.** It's aiming's pose, or for a new reason, the best parking pose by aiming's rules.
+  // **Goal.** It's aiming's pose. For a reason that only steering gives, it's the best parking pose
+  // by aiming's rules.
   claim if result.reason is some(:bad_tower | :bad_motors | :tower_in_the_way) {
     light = rules.light_of(sun_position(unix_seconds, site))
     line = rules.line(mirror, receiver)
@@ -114,73 +120,64 @@ export fn steer(
 
   claim terminates
 
-  command = command_for(unix_seconds, site, mirror, receiver, limits, motors, tick_seconds, tower)
-  reason: Reason? = if command is :park(parked) { parked.reason } else { none }
-  goal: Pose? = match command {
-    :track(pose) => pose
-    :park(parked) => parked.pose
+  view = view_from(unix_seconds, site, mirror, receiver, limits) catch refused {
+    return refusal(refused.reason, refused.pose)
   }
 
-  refusal = Steering { state: :parked, step: none, goal, reason, is_clear: false }
-  if reason is some(why) and why.is_bad_input() { return refusal }
-  end = goal else return refusal
+  if not tower.is_valid(mirror, receiver) { return refusal(:bad_tower, view.parking_pose(limits)) }
+  if not (1 <= tick_seconds <= 60 and motors.is_valid(limits, F64(tick_seconds))) {
+    return refusal(:bad_motors, view.parking_pose(limits))
+  }
 
+  goal = view.goal(limits, tower.is_in_the_way(mirror, receiver))
   planner = Planner {
     scene: scene_of(unix_seconds, site, mirror, receiver, tick_seconds, tower),
     limits,
     motors,
-    goal: end,
-    target: if reason is none { optics.between(mirror, receiver) } else { none },
+    goal: goal.pose,
+    target: if goal.reason is none { view.target } else { none },
   }
 
   step = planner.next_step()
-  state: State = if step.end == end {
-    if reason is none { :on_target } else { :parked }
+  state: State = if step.end == goal.pose {
+    if goal.reason is none { :on_target } else { :parked }
   } else if step.is_turning {
     :turning
   } else {
     :held
   }
 
-  Steering { state, step: step.end, goal, reason, is_clear: step.is_clear }
+  Steering { state, step: step.end, goal: goal.pose, reason: goal.reason, is_clear: step.is_clear }
 }
 
-// Returns aiming's command, unless one of steering's own reasons to park ranks before it.
-fn command_for(
-  unix_seconds: Int,
-  site: Site,
-  mirror: Position,
-  receiver: Position,
-  limits: Limits,
-  motors: Motors,
-  tick_seconds: Int,
-  tower: Tower,
-) -> Command {
-  aimed = aim(unix_seconds, site, mirror, receiver, limits)
-  if aimed is :park(parked) and parked.reason.is_bad_input() { return aimed }
-
-  reason: Reason = if not tower.is_valid(mirror, receiver) {
-    :bad_tower
-  } else if not (1 <= tick_seconds <= 60 and motors.is_valid(limits, F64(tick_seconds))) {
-    :bad_motors
-  } else if aimed is :track(_) and tower.is_in_the_way(mirror, receiver) {
-    :tower_in_the_way
-  } else {
-    return aimed
-  }
-
-  // Aiming has found the input good, so both of these are there.
-  target = optics.between(mirror, receiver) else return aimed
-  sun = sun_position(unix_seconds, site) else return aimed
-  park(reason, light_of(sun), target, limits)
+// Returns the answer to bad input.
+fn refusal(reason: Reason, goal: Pose?) -> Steering {
+  Steering { state: :parked, step: none, goal, reason, is_clear: false }
 }
 
-fn Reason.is_bad_input(self) -> Bool {
-  match self {
-    :bad_limits | :bad_position | :bad_site | :bad_time | :bad_tower | :bad_motors => true
-    :sun_down | :sun_too_low | :grazing_light | :out_of_reach | :failed_check => false
-    :tower_in_the_way => false
+// The pose to steer to, and why to park if it's a parking pose.
+data Goal { pose: Pose, reason: Reason? }
+
+fn View.goal(self, limits: Limits, is_tower_in_the_way: Bool) -> Goal {
+  proved require rules.are_good_limits(limits)
+
+  aimed = tracking_pose(@sun, @target, limits) catch reason {
+    return Goal { pose: @parking_pose(limits), reason }
   }
+
+  if is_tower_in_the_way {
+    return Goal { pose: @parking_pose(limits), reason: :tower_in_the_way }
+  }
+
+  Goal { pose: aimed, reason: none }
+}
+
+// Steering judges each step for itself, so it has no use for the parking check's verdict.
+fn View.parking_pose(self, limits: Limits) -> Pose {
+  proved require rules.are_good_limits(limits)
+
+  (pose, _) = parking.choose(limits, light_of(@sun), @target)
+  pose
 }
 
 fn scene_of(
