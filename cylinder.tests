@@ -1,32 +1,31 @@
 import random { Rng }
-import ./tracer { Plant, any_plant, any_scale, uniform }
-
-const receiver = Position { east: 0.0, north: 0.0, up: 150.0 }
-const usual = Tower { radius: 5.0, foot: 0.0, top: 146.0 }
+import ./draws { any_plant, any_scale, uniform }
+import ./fixtures { receiver, usual_tower }
+import ./tracer { Plant }
 
 fn north(meters: F64, up: F64) -> Position { Position { east: 0.0, north: meters, up } }
 
 test "a tower is valid up to the ends of its ranges, and no further" {
   (mirror, nan) = (north(400.0, 3.0), F64.nan())
-  expect Tower { ..usual, radius: each(1e-300, 99.999) }.is_valid(mirror, receiver)
-  expect Tower { ..usual, foot: each(-100_000.0, 146.0) }.is_valid(mirror, receiver)
-  expect Tower { ..usual, top: 150.0 }.is_valid(mirror, receiver)
+  expect Tower { ..usual_tower, radius: each(1e-300, 99.999) }.is_valid(mirror, receiver)
+  expect Tower { ..usual_tower, foot: each(-100_000.0, 146.0) }.is_valid(mirror, receiver)
+  expect Tower { ..usual_tower, top: 150.0 }.is_valid(mirror, receiver)
 
-  expect not Tower { ..usual, radius: each(0.0, -5.0, 100.0, nan) }.is_valid(mirror, receiver)
-  expect not Tower { ..usual, foot: each(-100_001.0, 146.1, nan) }.is_valid(mirror, receiver)
-  expect not Tower { ..usual, top: each(-0.1, 150.1, nan) }.is_valid(mirror, receiver)
+  expect not Tower { ..usual_tower, radius: each(0.0, -5.0, 100.0, nan) }.is_valid(mirror, receiver)
+  expect not Tower { ..usual_tower, foot: each(-100_001.0, 146.1, nan) }.is_valid(mirror, receiver)
+  expect not Tower { ..usual_tower, top: each(-0.1, 150.1, nan) }.is_valid(mirror, receiver)
 
   // Only the distance along the ground counts.
-  expect not usual.is_valid(north(20.0, -1000.0), receiver)
+  expect not usual_tower.is_valid(north(20.0, -1000.0), receiver)
 }
 
 test "a tower is in the way of a mirror that's too near to see over its rim" {
-  expect usual.is_in_the_way(north(183.7, 3.0), receiver)
-  expect not usual.is_in_the_way(north(183.8, 3.0), receiver)
+  expect usual_tower.is_in_the_way(north(183.7, 3.0), receiver)
+  expect not usual_tower.is_in_the_way(north(183.8, 3.0), receiver)
 
   // The line ends at the receiver, so what's beyond doesn't count.
-  expect not usual.is_in_the_way(north(50.0, 300.0), receiver)
-  expect Tower { ..usual, top: 150.0 }.is_in_the_way(north(400.0, each(3.0, 300.0)), receiver)
+  expect not usual_tower.is_in_the_way(north(50.0, 300.0), receiver)
+  expect Tower { ..usual_tower, top: 150.0 }.is_in_the_way(north(400.0, each(3.0, 300.0)), receiver)
 }
 
 test "from below, a tower is in the way just when a beam at the receiver meets it" {

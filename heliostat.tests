@@ -1,35 +1,22 @@
-import time
+import ./fixtures { atacama, nevada, night, noon, receiver, utc, whole_sky }
 import ./mount { Travel }
 
-const nevada = Site { latitude: 38.24, longitude: -117.36 }
-const tower = Position { east: 0.0, north: 0.0, up: 150.0 }
 const north_mirror = Position { east: 0.0, north: 400.0, up: 0.0 }
-
-const free = Limits {
-  azimuth: Travel { min: 0.0, max: 360.0 },
-  elevation: Travel { min: 0.0, max: 90.0 },
-}
-
-fn at(when: Str) -> Int { (time.parse(when) else panic("a valid time")).seconds() }
-
-// Solar noon in Nevada on the shortest day, when the sun is due south and 28.3° high.
-fn noon() -> Int { at("2027-12-21T19:47:35Z") }
 
 fn reason(command: Command) -> Reason? {
   if command is :park(park) { park.reason } else { none }
 }
 
 test "at noon, a mirror north of the tower faces south, between the sun and the receiver" {
-  :track(pose) = aim(noon(), nevada, north_mirror, tower, free) else panic("it should track")
+  :track(pose) = aim(noon, nevada, north_mirror, receiver, whole_sky) else panic("it should track")
   expect pose.azimuth.is_near(180.0, 0.05)
   expect pose.elevation.is_near((28.35 + 20.56) / 2.0, 0.05)
 }
 
 test "in the southern hemisphere, a mirror south of the tower faces north" {
-  atacama = Site { latitude: -22.77, longitude: -69.48 }
   mirror = Position { ..north_mirror, north: -400.0 }
-  limits = Limits { ..free, azimuth: Travel { min: -90.0, max: 90.0 } }
-  command = aim(at("2027-06-21T16:39:45Z"), atacama, mirror, tower, limits)
+  limits = Limits { ..whole_sky, azimuth: Travel { min: -90.0, max: 90.0 } }
+  command = aim(utc("2027-06-21T16:39:45Z"), atacama, mirror, receiver, limits)
   :track(pose) = command else panic("it should track")
   expect pose.azimuth.is_near(0.0, 0.05)
   expect pose.elevation.is_near((43.81 + 20.56) / 2.0, 0.05)
@@ -37,14 +24,14 @@ test "in the southern hemisphere, a mirror south of the tower faces north" {
 
 test "at night it parks face up" {
   pose = Pose { azimuth: 180.0, elevation: 90.0 }
-  expect aim(noon() + 12 * 3600, nevada, north_mirror, tower, free)
+  expect aim(night, nevada, north_mirror, receiver, whole_sky)
     == :park(Parking { reason: :sun_down, pose, is_beam_clear: true })
 }
 
 test "a day goes from down to low to tracking, and back" {
   var seen = List<Reason?>()
   for minute in -720..720 {
-    seen.push(reason(aim(noon() + minute * 60, nevada, north_mirror, tower, free)))
+    seen.push(reason(aim(noon + minute * 60, nevada, north_mirror, receiver, whole_sky)))
   }
 
   seen.dedup()
@@ -54,8 +41,9 @@ test "a day goes from down to low to tracking, and back" {
 test "it tracks the midnight sun, and stays parked through the polar night" {
   arctic = Site { latitude: 78.2, longitude: 15.6 }
   offset = each(0..24) * 3600
-  expect aim(at("2027-06-21T00:00:00Z") + offset, arctic, north_mirror, tower, free) is :track(_)
-  expect reason(aim(noon() + offset, arctic, north_mirror, tower, free)) == :sun_down
+  expect aim(utc("2027-06-21T00:00:00Z") + offset, arctic, north_mirror, receiver, whole_sky)
+    is :track(_)
+  expect reason(aim(noon + offset, arctic, north_mirror, receiver, whole_sky)) == :sun_down
 }
 
 test "with a turn and a half of travel, no mirror around the tower unwinds all day" {
@@ -69,11 +57,11 @@ test "with a turn and a half of travel, no mirror around the tower unwinds all d
 
   // From the Arctic in April the sun stays low, so no mirror has to pass near facing straight up.
   site = Site { latitude: 78.2, longitude: 0.0 }
-  midnight = at("2027-04-01T00:00:00Z")
+  midnight = utc("2027-04-01T00:00:00Z")
   bearing = around.to_degrees() + 180.0
   var last: F64? = none, steps = 0
   for minute in 0..1440 by 5 {
-    :track(pose) = aim(midnight + minute * 60, site, mirror, tower, limits) else continue
+    :track(pose) = aim(midnight + minute * 60, site, mirror, receiver, limits) else continue
 
     // There's a quarter turn to spare on each side of the receiver's bearing.
     facing = if pose.elevation > 90.0 { pose.azimuth + 180.0 } else { pose.azimuth }
@@ -90,12 +78,13 @@ test "with a turn and a half of travel, no mirror around the tower unwinds all d
 }
 
 test "an aim that's a hair past a limit parks far from that limit" {
-  :track(wanted) = aim(noon(), nevada, north_mirror, tower, free) else panic("it should track")
-  exact = Limits { ..free, elevation: Travel { min: 0.0, max: wanted.elevation } }
-  expect aim(noon(), nevada, north_mirror, tower, exact) == :track(wanted)
+  :track(wanted) =
+    aim(noon, nevada, north_mirror, receiver, whole_sky) else panic("it should track")
+  exact = Limits { ..whole_sky, elevation: Travel { min: 0.0, max: wanted.elevation } }
+  expect aim(noon, nevada, north_mirror, receiver, exact) == :track(wanted)
 
-  short = Limits { ..free, elevation: Travel { min: 0.0, max: wanted.elevation - 1e-9 } }
-  :park(park) = aim(noon(), nevada, north_mirror, tower, short) else panic("it should park")
+  short = Limits { ..whole_sky, elevation: Travel { min: 0.0, max: wanted.elevation - 1e-9 } }
+  :park(park) = aim(noon, nevada, north_mirror, receiver, short) else panic("it should park")
   expect park.reason == :out_of_reach and park.is_beam_clear
   expect park.pose is some(pose) and (pose.azimuth - wanted.azimuth).abs() >= 40.0
 }
@@ -108,27 +97,27 @@ test "a mirror that does best lying flat doesn't swivel, though its beam isn't c
   }
 
   pose = Pose { azimuth: 40.0, elevation: 90.0 }
-  expect aim(at("2028-01-17T18:05:00Z") + each(0..12) * 5, nevada, mirror, tower, narrow)
+  expect aim(utc("2028-01-17T18:05:00Z") + each(0..12) * 5, nevada, mirror, receiver, narrow)
     == :park(Parking { reason: :out_of_reach, pose, is_beam_clear: false })
 }
 
 test "a receiver that's directly away from the sun can't be lit" {
   downhill = Position { east: 0.0, north: 400.0 + 88.0, up: -47.5 }
-  expect reason(aim(noon(), nevada, north_mirror, downhill, free)) == :grazing_light
+  expect reason(aim(noon, nevada, north_mirror, downhill, whole_sky)) == :grazing_light
 }
 
 test "each kind of bad input parks with its own reason" {
   nan = F64.nan()
-  backward = Limits { ..free, azimuth: Travel { min: 270.0, max: 90.0 } }
-  expect aim(noon(), nevada, north_mirror, tower, backward)
+  backward = Limits { ..whole_sky, azimuth: Travel { min: 270.0, max: 90.0 } }
+  expect aim(noon, nevada, north_mirror, receiver, backward)
     == :park(Parking { reason: :bad_limits, pose: none, is_beam_clear: false })
 
-  expect aim(noon(), nevada, each(tower, Position { ..tower, east: nan }), tower, free)
-    == :park(Parking { reason: :bad_position, pose: parking.stow(free), is_beam_clear: false })
+  expect aim(noon, nevada, each(receiver, Position { ..receiver, east: nan }), receiver, whole_sky)
+    == :park(Parking { reason: :bad_position, pose: parking.stow(whole_sky), is_beam_clear: false })
 
   swapped = Site { latitude: nevada.longitude, longitude: nevada.latitude }
-  expect reason(aim(noon(), swapped, north_mirror, tower, free)) == :bad_site
-  expect reason(aim(each(0, noon() * 1000), nevada, north_mirror, tower, free)) == :bad_time
+  expect reason(aim(noon, swapped, north_mirror, receiver, whole_sky)) == :bad_site
+  expect reason(aim(each(0, noon * 1000), nevada, north_mirror, receiver, whole_sky)) == :bad_time
 }
 
 // The times are the start of 2000, a day in 2003, and the site's midnight and the last second on
@@ -136,29 +125,28 @@ test "each kind of bad input parks with its own reason" {
 test "a clock that has reset to 2000 parks the mirror with its back to the tower" {
   when = each(946_684_800, 1_066_419_030, 1_577_779_200, 1_577_836_799)
   pose = Pose { azimuth: 360.0, elevation: 45.0 }
-  expect aim(when, nevada, north_mirror, tower, free)
+  expect aim(when, nevada, north_mirror, receiver, whole_sky)
     == :park(Parking { reason: :bad_time, pose, is_beam_clear: true })
 
-  expect reason(aim(when, Site { ..nevada, latitude: 91.0 }, north_mirror, tower, free))
+  expect reason(aim(when, Site { ..nevada, latitude: 91.0 }, north_mirror, receiver, whole_sky))
     == :bad_site
 }
 
 test "a mirror tracks in the first second of 2020" {
-  command = aim(1_577_836_800, nevada, north_mirror, tower, free)
+  command = aim(1_577_836_800, nevada, north_mirror, receiver, whole_sky)
   :track(pose) = command else panic("it should track")
   expect pose.azimuth.is_near(208.21, 0.005) and pose.elevation.is_near(14.75, 0.005)
 }
 
 test "if several reasons to park apply, the first is given" {
-  night = noon() + 12 * 3600
   nowhere = Site { ..nevada, latitude: 91.0 }
-  backward = Limits { ..free, azimuth: Travel { min: 270.0, max: 90.0 } }
-  expect reason(aim(0, nowhere, tower, tower, backward)) == :bad_limits
-  expect reason(aim(each(0, night), nowhere, tower, tower, free)) == :bad_position
-  expect reason(aim(each(0, night), nowhere, north_mirror, tower, free)) == :bad_site
+  backward = Limits { ..whole_sky, azimuth: Travel { min: 270.0, max: 90.0 } }
+  expect reason(aim(0, nowhere, receiver, receiver, backward)) == :bad_limits
+  expect reason(aim(each(0, night), nowhere, receiver, receiver, whole_sky)) == :bad_position
+  expect reason(aim(each(0, night), nowhere, north_mirror, receiver, whole_sky)) == :bad_site
 
   // This mirror can reach nothing, and its receiver is directly away from the sun.
-  stuck = Limits { ..free, elevation: Travel { min: -90.0, max: -90.0 } }
+  stuck = Limits { ..whole_sky, elevation: Travel { min: -90.0, max: -90.0 } }
   (elevation, first) = each((0.0, Reason.sun_down), (1.99, :sun_too_low), (2.0, :grazing_light))
   sun = SunPosition { azimuth: 180.0, elevation }
   expect tracking_pose(sun, -direction_of(sun), stuck) fails found and found == first
@@ -186,11 +174,11 @@ test "a mirror tracks at the far corners of the site, and 1 mm from the receiver
   far = each(-100_000.0, 100_000.0)
   corner = Position { east: far, north: far, up: -100_000.0 }
   opposite = Position { east: -far, north: -far, up: 100_000.0 }
-  expect aim(noon(), nevada, corner, opposite, free) is :track(_)
+  expect aim(noon, nevada, corner, opposite, whole_sky) is :track(_)
 
-  ground = Position { ..tower, up: 0.0 }
-  expect aim(noon(), nevada, ground, Position { ..tower, up: 0.001 }, free) is :track(_)
-  expect reason(aim(noon(), nevada, ground, Position { ..tower, up: 0.000999 }, free))
+  ground = Position { ..receiver, up: 0.0 }
+  expect aim(noon, nevada, ground, Position { ..receiver, up: 0.001 }, whole_sky) is :track(_)
+  expect reason(aim(noon, nevada, ground, Position { ..receiver, up: 0.000999 }, whole_sky))
     == :bad_position
 }
 
@@ -202,7 +190,7 @@ test "a mirror tracks on the date line and at the poles, with the widest limits"
 
   (latitude, when) = each((90.0, "2027-06-21T00:00:00Z"), (-90.0, "2027-12-21T00:00:00Z"))
   site = Site { latitude: each(latitude, 0.0), longitude: each(-180.0, 180.0) }
-  expect aim(at(when), site, north_mirror, tower, widest) is :track(_)
+  expect aim(utc(when), site, north_mirror, receiver, widest) is :track(_)
 }
 
 test "the last check refuses a pose that's a thousandth of a degree out" {

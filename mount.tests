@@ -1,8 +1,6 @@
-fn pose(azimuth: F64, elevation: F64) -> Pose { Pose { azimuth, elevation } }
+import ./fixtures { pose }
 
-fn turning(min: F64, max: F64) -> Limits {
-  Limits { azimuth: Travel { min, max }, elevation: Travel { min: 0.0, max: 90.0 } }
-}
+fn turning(min: F64, max: F64) -> Limits { fixtures.limits((min, max), (0.0, 90.0)) }
 
 test "an azimuth is given in the motor's own range" {
   expect reach(pose(-170.0, 40.0), turning(90.0, 270.0), 180.0) == pose(190.0, 40.0)

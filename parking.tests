@@ -1,16 +1,8 @@
 import random
 import vectors { vec3 }
-import ./mount { Travel }
+import ./fixtures { limits, whole_sky }
 import ./optics { toward }
 
-fn limits(azimuth: (F64, F64), elevation: (F64, F64)) -> Limits {
-  Limits {
-    azimuth: Travel { min: azimuth.0, max: azimuth.1 },
-    elevation: Travel { min: elevation.0, max: elevation.1 },
-  }
-}
-
-const free = limits((0.0, 360.0), (0.0, 90.0))
 const face_up = Pose { azimuth: 180.0, elevation: 90.0 }
 
 // Returns the least angle in degrees from the beam to points all down the tower, by trying each.
@@ -43,7 +35,8 @@ fn degrees_to_nearest_part(direction: Direction, receiver: Direction) -> F64 {
 
 test "a mirror parks face up, or as nearly as it can" {
   south = toward(180.0, 20.0)
-  expect choose(free, each(Light.dark, Light.from(toward(180.0, 60.0))), south) == (face_up, true)
+  expect choose(whole_sky, each(Light.dark, Light.from(toward(180.0, 60.0))), south)
+    == (face_up, true)
   expect stow(limits((-100.0, 40.0), (5.0, 80.0))) == Pose { azimuth: -30.0, elevation: 80.0 }
 }
 
@@ -51,26 +44,26 @@ test "it tilts away if lying flat would light the receiver, or the tower under i
   (sun, receiver) = (toward(90.0, each(30.0, 10.0)), toward(270.0, 30.0))
   expect degrees_from_tower(face_up, sun, receiver) < 1.0
 
-  (pose, is_clear) = choose(free, :from(sun), receiver)
+  (pose, is_clear) = choose(whole_sky, :from(sun), receiver)
   expect is_clear and degrees_from_tower(pose, sun, receiver) >= 15.0
 }
 
 test "the sun counts until it's 1° behind the mirror" {
   receiver = toward(270.0, 10.0)
-  expect choose(free, :from(toward(90.0, -1.01)), receiver) == (face_up, true)
+  expect choose(whole_sky, :from(toward(90.0, -1.01)), receiver) == (face_up, true)
 
-  (pose, is_clear) = choose(free, :from(toward(90.0, -0.99)), receiver)
+  (pose, is_clear) = choose(whole_sky, :from(toward(90.0, -0.99)), receiver)
   expect is_clear and pose != face_up
 }
 
 test "a receiver that's straight overhead is avoided too" {
   overhead = vec3(0.0, 0.0, 1.0)
-  expect choose(free, :from(overhead), overhead) == (Pose { ..face_up, elevation: 70.0 }, true)
+  expect choose(whole_sky, :from(overhead), overhead) == (Pose { ..face_up, elevation: 70.0 }, true)
 }
 
 test "when the sun could be anywhere, the mirror turns its back on the tower" {
   receiver = toward(180.0, 20.0)
-  (pose, is_clear) = choose(free, :unknown, receiver)
+  (pose, is_clear) = choose(whole_sky, :unknown, receiver)
   expect is_clear and pose == Pose { azimuth: 360.0, elevation: 45.0 }
 
   // With less travel it stands edge-on to the tower, or lies flat if that shows less of its face.

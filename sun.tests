@@ -1,5 +1,5 @@
 import random
-import time
+import ./fixtures { atacama, nevada, utc }
 import ./optics
 import ./reference { Air }
 
@@ -7,10 +7,8 @@ const greenwich = Site { latitude: 51.4769, longitude: 0.0 }
 const north_pole = Site { latitude: 90.0, longitude: 0.0 }
 
 fn sun_at(when: Str, site: Site) -> SunPosition {
-  sun_position(seconds(when), site) else panic("the time and the site are in range")
+  sun_position(utc(when), site) else panic("the time and the site are in range")
 }
-
-fn seconds(when: Str) -> Int { (time.parse(when) else panic("a valid time")).seconds() }
 
 // Reda and Andreas, Solar Position Algorithm for Solar Radiation Applications, appendix A.5.
 test "agrees with NREL's worked example" {
@@ -26,11 +24,11 @@ test "from the pole, the sun is as high as the Earth's tilt at each solstice" {
 }
 
 test "the noon sun is in the south from Nevada, and in the north from the Atacama" {
-  nevada = sun_at("2027-12-21T19:48:00Z", Site { latitude: 38.24, longitude: -117.36 })
-  expect nevada.azimuth.is_near(180.0, 0.5) and nevada.elevation.is_near(28.3, 0.1)
+  in_nevada = sun_at("2027-12-21T19:48:00Z", nevada)
+  expect in_nevada.azimuth.is_near(180.0, 0.5) and in_nevada.elevation.is_near(28.3, 0.1)
 
-  atacama = sun_at("2027-06-21T16:38:00Z", Site { latitude: -22.77, longitude: -69.48 })
-  expect atacama.azimuth.is_near(0.5, 0.5) and atacama.elevation.is_near(43.8, 0.1)
+  in_atacama = sun_at("2027-06-21T16:38:00Z", atacama)
+  expect in_atacama.azimuth.is_near(0.5, 0.5) and in_atacama.elevation.is_near(43.8, 0.1)
 }
 
 test "the sun rises in the east and sets in the west" {
@@ -45,8 +43,8 @@ test "air lifts the sun by half a degree at the horizon, and not at all overhead
 }
 
 test "the supported times are the years 2000 to 2099" {
-  expect first_time == seconds("2000-01-01T00:00:00Z")
-  expect last_time == seconds("2099-12-31T23:59:59Z")
+  expect first_time == utc("2000-01-01T00:00:00Z")
+  expect last_time == utc("2099-12-31T23:59:59Z")
   expect sun_position(each(first_time, last_time), greenwich) is not none
   expect sun_position(each(0, first_time - 1, last_time + 1, Int.min_value()), greenwich) is none
 }

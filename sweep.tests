@@ -1,52 +1,44 @@
 import random { Rng }
 import ./cylinder { Tower }
+import ./draws { any_plant, any_scale, uniform }
+import ./fixtures { nevada, noon, pose, usual_plant, usual_tower }
 import ./optics { Position }
-import ./tracer { Plant, any_plant, any_scale, uniform }
-
-const nevada = Site { latitude: 38.24, longitude: -117.36 }
-const noon = 1_829_418_455
-
-const usual = Plant {
-  mirror: Position { east: 0.0, north: 400.0, up: 3.0 },
-  receiver: Position { east: 0.0, north: 0.0, up: 150.0 },
-  tower: Tower { radius: 5.0, foot: 0.0, top: 146.0 },
-}
+import ./tracer { Plant }
 
 fn scene(time: Int, site: Site, plant: Plant, tick: Int) -> Scene {
   outline = Outline(plant.tower, plant.mirror, plant.receiver)
   Scene { now: F64(time), tick: F64(tick), site, outline }
 }
 
-fn pose(azimuth: F64, elevation: F64) -> Pose { Pose { azimuth, elevation } }
-
-fn at(angles: Pose, speed: F64) -> Motors {
+fn motors_at(angles: Pose, speed: F64) -> Motors {
   Motors { angles, azimuth_speed: speed, elevation_speed: speed }
 }
 
-fn can_rest(scene: Scene, angles: Pose) -> Bool { scene.is_clear(at(angles, 0.25), angles) }
+fn can_rest(scene: Scene, angles: Pose) -> Bool { scene.is_clear(motors_at(angles, 0.25), angles) }
 
 test "a beam that flicks across a needle isn't clear, though both of its ends are" {
-  needle = scene(noon, nevada, Plant { ..usual, tower: Tower { ..usual.tower, radius: 1e-6 } }, 5)
+  needle =
+    scene(noon, nevada, Plant { ..usual_plant, tower: Tower { ..usual_tower, radius: 1e-6 } }, 5)
   expect can_rest(needle, pose(160.0, 20.0)) and can_rest(needle, pose(200.0, 20.0))
-  expect not needle.is_clear(at(pose(160.0, 20.0), 10.0), pose(200.0, 20.0))
-  expect needle.is_clear(at(pose(160.0, 24.3), 10.0), pose(200.0, 24.3))
+  expect not needle.is_clear(motors_at(pose(160.0, 20.0), 10.0), pose(200.0, 20.0))
+  expect needle.is_clear(motors_at(pose(160.0, 24.3), 10.0), pose(200.0, 24.3))
 }
 
 test "the sun can carry a resting mirror's beam onto the tower" {
-  expect can_rest(scene(noon, nevada, usual, 5), pose(180.5, 20.0))
-  expect not can_rest(scene(noon, nevada, usual, 60), pose(180.5, 20.0))
+  expect can_rest(scene(noon, nevada, usual_plant, 5), pose(180.5, 20.0))
+  expect not can_rest(scene(noon, nevada, usual_plant, 60), pose(180.5, 20.0))
 }
 
 test "the fastest motors can take a beam away from right beside the tower" {
   (beside, away) = (pose(180.385, 20.0), pose(200.0, 20.0))
-  start = tracer.beams(noon, nevada, at(beside, 10.0), beside, 1, 1)[0]
-  expect 0.0 < usual.degrees_from(start) < 0.02
-  expect scene(noon, nevada, usual, 5).is_clear(at(beside, 10.0), away)
+  start = tracer.beams(noon, nevada, motors_at(beside, 10.0), beside, 1, 1)[0]
+  expect 0.0 < usual_plant.degrees_from(start) < 0.02
+  expect scene(noon, nevada, usual_plant, 5).is_clear(motors_at(beside, 10.0), away)
 }
 
 // Turning hardly moves the beam at first, but moves it ever faster as the mirror tilts.
 test "a step isn't clear if tilting from nearly flat speeds its beam across the tower" {
-  plant = Plant { ..usual, mirror: Position { ..usual.mirror, north: -460.0 } }
+  plant = Plant { ..usual_plant, mirror: Position { ..usual_plant.mirror, north: -460.0 } }
   motors = Motors { angles: pose(175.0, 89.0), azimuth_speed: 10.0, elevation_speed: 0.25 }
   step = pose(355.0, 84.0)
   beams = tracer.beams(noon, nevada, motors, step, 20, 100)
@@ -57,19 +49,20 @@ test "a step isn't clear if tilting from nearly flat speeds its beam across the 
 
 // The motor alone wouldn't bring the beam that far, so the check has to allow for the sun's drift.
 test "a step isn't clear if its beam only just meets the tower at the end of the tick" {
-  motors = at(pose(181.64, 20.0), 0.25)
+  motors = motors_at(pose(181.64, 20.0), 0.25)
   (short, long) = (pose(180.40, 20.0), pose(180.39, 20.0))
-  expect not tracer.beams(noon, nevada, motors, short, 5, 100).any(beam => usual.is_lit_by(beam))
-  expect scene(noon, nevada, usual, 5).is_clear(motors, short)
+  expect not tracer.beams(noon, nevada, motors, short, 5, 100)
+    .any(beam => usual_plant.is_lit_by(beam))
+  expect scene(noon, nevada, usual_plant, 5).is_clear(motors, short)
 
   expect tracer.beams(noon, nevada, motors, long, 5, 100).last() is some(end)
-    and usual.is_lit_by(end)
-  expect not scene(noon, nevada, usual, 5).is_clear(motors, long)
+    and usual_plant.is_lit_by(end)
+  expect not scene(noon, nevada, usual_plant, 5).is_clear(motors, long)
 }
 
 test "there's no beam while the sun is behind the mirror" {
-  expect not can_rest(scene(noon, nevada, usual, 5), pose(180.0, 19.0))
-  expect can_rest(scene(noon, nevada, usual, 5), pose(0.0, -19.0))
+  expect not can_rest(scene(noon, nevada, usual_plant, 5), pose(180.0, 19.0))
+  expect can_rest(scene(noon, nevada, usual_plant, 5), pose(0.0, -19.0))
 }
 
 test "there's a beam from the second that the sun climbs to 1° below the horizon" {
@@ -78,10 +71,11 @@ test "there's a beam from the second that the sun climbs to 1° below the horizo
 
   halfway =
     optics.toward(sun.position_at(F64(dawn), nevada).azimuth, -1.0) + optics.toward(180.0, 10.0)
-  motors = at(pose(optics.azimuth_of(halfway), optics.elevation_of(halfway)), each(0.01, 10.0))
+  motors =
+    motors_at(pose(optics.azimuth_of(halfway), optics.elevation_of(halfway)), each(0.01, 10.0))
   step = Pose { ..motors.angles, elevation: motors.angles.elevation + 0.5 }
-  expect scene(dawn - 61, nevada, usual, 60).is_clear(motors, step)
-  expect not scene(dawn - 60, nevada, usual, 60).is_clear(motors, step)
+  expect scene(dawn - 61, nevada, usual_plant, 60).is_clear(motors, step)
+  expect not scene(dawn - 60, nevada, usual_plant, 60).is_clear(motors, step)
 }
 
 // With the sun overhead and the mirror nearly edge-on, the beam goes almost straight down. So it
@@ -89,12 +83,12 @@ test "there's a beam from the second that the sun climbs to 1° below the horizo
 test "a beam that stays just over 0.1° away for a whole minute at full speed is clear" {
   site = Site { latitude: -23.436, longitude: nevada.longitude }
   plant = Plant {
-    ..usual,
-    mirror: Position { ..usual.mirror, north: 710.0 },
-    tower: Tower { ..usual.tower, foot: -100_000.0 },
+    ..usual_plant,
+    mirror: Position { ..usual_plant.mirror, north: 710.0 },
+    tower: Tower { ..usual_tower, foot: -100_000.0 },
   }
 
-  (motors, step) = (at(pose(-300.0, 0.13), 10.0), pose(300.0, 0.13))
+  (motors, step) = (motors_at(pose(-300.0, 0.13), 10.0), pose(300.0, 0.13))
   beams = tracer.beams(noon - 30, site, motors, step, 60, 2)
   expect 0.1 < (beams.map(beam => plant.degrees_from(beam)).min() else 0.0) < 0.15
   expect scene(noon - 30, site, plant, 60).is_clear(motors, step)

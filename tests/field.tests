@@ -3,15 +3,16 @@
 
 import random { Rng }
 import vectors { Vec3, vec3 }
+import /draws { uniform }
+import /fixtures { nevada, receiver }
 import /heliostat { Command, aim, first_aim_time }
 import /mount { Limits, Pose, Travel }
 import /optics { Position }
 import /reference
 import /sun { Site, first_time }
 
-data Scene { time: Int, site: Site, mirror: Position, receiver: Position }
-
-fn uniform(edit rng: Rng, low: F64, high: F64) -> F64 { low + rng.float() * (high - low) }
+// All that aiming is told, but for the limits.
+data Setting { time: Int, site: Site, mirror: Position, receiver: Position }
 
 // Some of the mirrors are on slopes above the receiver.
 fn any_position(edit rng: Rng, reach: F64) -> Position {
@@ -22,8 +23,8 @@ fn any_position(edit rng: Rng, reach: F64) -> Position {
   }
 }
 
-fn any_scene(edit rng: Rng) -> Scene {
-  Scene {
+fn any_setting(edit rng: Rng) -> Setting {
+  Setting {
     time: first_aim_time + rng.below(29_220) * 86_400 + rng.below(86_400),
     site: Site {
       latitude: uniform(edit rng, -90.0, 90.0),
@@ -34,15 +35,15 @@ fn any_scene(edit rng: Rng) -> Scene {
   }
 }
 
-fn any_travel(edit rng: Rng, low: F64, high: F64) -> Travel {
+fn any_travel_within(edit rng: Rng, low: F64, high: F64) -> Travel {
   (a, b) = (uniform(edit rng, low, high), uniform(edit rng, low, high))
   Travel { min: min(a, b), max: max(a, b) }
 }
 
 fn any_limits(edit rng: Rng) -> Limits {
   Limits {
-    azimuth: any_travel(edit rng, -720.0, 720.0),
-    elevation: any_travel(edit rng, -90.0, 180.0),
+    azimuth: any_travel_within(edit rng, -720.0, 720.0),
+    elevation: any_travel_within(edit rng, -90.0, 180.0),
   }
 }
 
@@ -51,9 +52,11 @@ const unlimited = Limits {
   elevation: Travel { min: -90.0, max: 90.0 },
 }
 
-fn Scene.command(self, limits: Limits) -> Command { aim(@time, @site, @mirror, @receiver, limits) }
+fn Setting.command(self, limits: Limits) -> Command {
+  aim(@time, @site, @mirror, @receiver, limits)
+}
 
-fn Scene.sun(self) -> (F64, F64) { reference.sun(@time, @site.latitude, @site.longitude) }
+fn Setting.sun(self) -> (F64, F64) { reference.sun(@time, @site.latitude, @site.longitude) }
 
 // These vectors are north, east and down, unlike the library's.
 fn ray(angles: (F64, F64)) -> Vec3<F64> {
@@ -66,7 +69,7 @@ fn degrees_between(a: Vec3<F64>, b: Vec3<F64>) -> F64 {
 }
 
 // Returns the line from the mirror to the tower, `depth` meters under the receiver.
-fn Scene.to_tower(self, depth: F64) -> Vec3<F64> {
+fn Setting.to_tower(self, depth: F64) -> Vec3<F64> {
   vec3(
     @receiver.north - @mirror.north,
     @receiver.east - @mirror.east,
@@ -75,9 +78,9 @@ fn Scene.to_tower(self, depth: F64) -> Vec3<F64> {
 }
 
 // Returns the degrees by which the beam misses that point, or 180 if the mirror's front is unlit.
-fn Scene.miss(self, pose: Pose, depth: F64) -> F64 { @miss_from(@sun(), pose, depth) }
+fn Setting.miss(self, pose: Pose, depth: F64) -> F64 { @miss_from(@sun(), pose, depth) }
 
-fn Scene.miss_from(self, source: (F64, F64), pose: Pose, depth: F64) -> F64 {
+fn Setting.miss_from(self, source: (F64, F64), pose: Pose, depth: F64) -> F64 {
   (falling, normal) = (-ray(source), ray((pose.azimuth, pose.elevation)))
   if falling.dot(normal) >= 0.0 { return 180.0 }
   degrees_between(falling - normal * (2.0 * falling.dot(normal)), @to_tower(depth))
@@ -91,12 +94,12 @@ fn can_face(limits: Limits, azimuth: F64, elevation: F64) -> Bool {
 test "a mirror that's on target lights the receiver, in either hemisphere and any season" {
   var rng = random.new(4), tracked = Map<(Bool, Int), Int>()
   for _ in 0..60_000 {
-    scene = any_scene(edit rng)
-    :track(pose) = scene.command(any_limits(edit rng)) else continue
-    expect scene.sun().1 > 1.988 and scene.miss(pose, 0.0) < 0.012
+    setting = any_setting(edit rng)
+    :track(pose) = setting.command(any_limits(edit rng)) else continue
+    expect setting.sun().1 > 1.988 and setting.miss(pose, 0.0) < 0.012
 
-    month = (scene.time - first_aim_time) / 2_629_746 % 12
-    tracked.increment((scene.site.latitude > 0.0, month))
+    month = (setting.time - first_aim_time) / 2_629_746 % 12
+    tracked.increment((setting.site.latitude > 0.0, month))
   }
 
   expect tracked.size == 24 and tracked.all((_, count) => count > 100)
@@ -105,12 +108,12 @@ test "a mirror that's on target lights the receiver, in either hemisphere and an
 test "with free motors, only a low or grazing sun parks a mirror" {
   var rng = random.new(5)
   for _ in 0..60_000 {
-    scene = any_scene(edit rng)
-    :park(park) = scene.command(unlimited) else continue
+    setting = any_setting(edit rng)
+    :park(park) = setting.command(unlimited) else continue
     expect match park.reason {
-      :sun_down => scene.sun().1 < 0.012
-      :sun_too_low => -0.012 < scene.sun().1 < 2.012
-      :grazing_light => degrees_between(ray(scene.sun()), scene.to_tower(0.0)) > 177.988
+      :sun_down => setting.sun().1 < 0.012
+      :sun_too_low => -0.012 < setting.sun().1 < 2.012
+      :grazing_light => degrees_between(ray(setting.sun()), setting.to_tower(0.0)) > 177.988
       else => false
     }
   }
@@ -119,12 +122,12 @@ test "with free motors, only a low or grazing sun parks a mirror" {
 test "limits park a mirror exactly when it can't face the right way" {
   var rng = random.new(6)
   for _ in 0..60_000 {
-    (scene, limits) = (any_scene(edit rng), any_limits(edit rng))
-    :track(wanted) = scene.command(unlimited) else continue
+    (setting, limits) = (any_setting(edit rng), any_limits(edit rng))
+    :track(wanted) = setting.command(unlimited) else continue
     can_reach = can_face(limits, wanted.azimuth, wanted.elevation)
       or can_face(limits, wanted.azimuth - 180.0, 180.0 - wanted.elevation)
 
-    match scene.command(limits) {
+    match setting.command(limits) {
       :track(_) => expect can_reach
       :park(park) => expect park.reason == :out_of_reach and not can_reach
     }
@@ -134,14 +137,14 @@ test "limits park a mirror exactly when it can't face the right way" {
 test "a parked mirror that's called clear doesn't light the tower, even if the clock is lost" {
   var rng = random.new(7), checked = 0
   for _ in 0..20_000 {
-    (scene, limits) = (any_scene(edit rng), any_limits(edit rng))
-    if scene.sun().1 < -0.5 { continue }
+    (setting, limits) = (any_setting(edit rng), any_limits(edit rng))
+    if setting.sun().1 < -0.5 { continue }
 
-    for told in [scene, Scene { ..scene, time: 0 }] {
+    for told in [setting, Setting { ..setting, time: 0 }] {
       :park(park) = told.command(limits) else continue
       if not park.is_beam_clear { continue }
       pose = park.pose else panic("the limits are valid")
-      for depth in [0.0, 10.0, 50.0, 100.0, 250.0] { expect scene.miss(pose, depth) > 14.98 }
+      for depth in [0.0, 10.0, 50.0, 100.0, 250.0] { expect setting.miss(pose, depth) > 14.98 }
       checked += 1
     }
   }
@@ -153,9 +156,9 @@ test "a parked mirror that's called clear doesn't light the tower, even if the c
 test "a clock that says 2000 to 2019 is treated like one that was never set" {
   var rng = random.new(11), called_clear = 0
   for _ in 0..20_000 {
-    (scene, limits) = (any_scene(edit rng), any_limits(edit rng))
-    told = Scene { ..scene, time: first_time + rng.below(7305 * 86_400) }
-    expect told.command(limits) == Scene { ..scene, time: 0 }.command(limits)
+    (setting, limits) = (any_setting(edit rng), any_limits(edit rng))
+    told = Setting { ..setting, time: first_time + rng.below(7305 * 86_400) }
+    expect told.command(limits) == Setting { ..setting, time: 0 }.command(limits)
 
     :park(park) = told.command(limits) else panic("it should park")
     expect park.reason == :bad_time
@@ -163,7 +166,7 @@ test "a clock that says 2000 to 2019 is treated like one that was never set" {
 
     // The light comes from the real sun, and not from the one that the clock implies.
     pose = park.pose else panic("the limits are valid")
-    for depth in [0.0, 10.0, 50.0, 100.0, 250.0] { expect scene.miss(pose, depth) > 14.98 }
+    for depth in [0.0, 10.0, 50.0, 100.0, 250.0] { expect setting.miss(pose, depth) > 14.98 }
     called_clear += 1
   }
 
@@ -172,16 +175,16 @@ test "a clock that says 2000 to 2019 is treated like one that was never set" {
 
 // So close in, no pose has all of the tower 15° behind it. Lying flat would light the receiver.
 test "a mirror at the foot of the tower turns its back on it when the clock is lost" {
-  scene = Scene {
+  setting = Setting {
     time: 1_813_607_478,  // Solar noon on 2027-06-21.
-    site: Site { latitude: 38.24, longitude: -117.36 },
+    site: nevada,
     mirror: Position { east: 0.0, north: -40.0, up: 0.0 },
-    receiver: Position { east: 0.0, north: 0.0, up: 150.0 },
+    receiver,
   }
 
-  :park(park) = Scene { ..scene, time: 0 }.command(unlimited) else panic("it should park")
+  :park(park) = Setting { ..setting, time: 0 }.command(unlimited) else panic("it should park")
   pose = park.pose else panic("the limits are valid")
-  expect scene.miss(pose, 0.0) > 15.0
+  expect setting.miss(pose, 0.0) > 15.0
   expect pose == Pose { azimuth: 180.0, elevation: 0.0 } and not park.is_beam_clear
 }
 
@@ -189,40 +192,40 @@ test "a mirror at the foot of the tower turns its back on it when the clock is l
 test "at sunrise, a parked mirror that's called clear doesn't light the tower with the sun's edge" {
   var checked = 0
   for second in 0..1800 by 10 {
-    scene = Scene {
+    setting = Setting {
       time: 1_805_521_800 + second,  // From 2027-03-20 05:50 UTC.
       site: Site { latitude: 0.0, longitude: 0.0 },
       mirror: Position { east: 900.0, north: 0.0, up: 3.0 },
-      receiver: Position { east: 0.0, north: 0.0, up: 150.0 },
+      receiver,
     }
 
-    edge = (scene.sun().0, scene.sun().1 + 0.26)
-    :park(park) = scene.command(unlimited) else continue
+    edge = (setting.sun().0, setting.sun().1 + 0.26)
+    :park(park) = setting.command(unlimited) else continue
     if edge.1 <= 0.0 { continue }
 
     pose = park.pose else panic("the limits are valid")
-    expect park.is_beam_clear and scene.miss_from(edge, pose, 147.0) > 14.7
-    if scene.sun().1 < 0.0 { checked += 1 }
+    expect park.is_beam_clear and setting.miss_from(edge, pose, 147.0) > 14.7
+    if setting.sun().1 < 0.0 { checked += 1 }
   }
 
   expect checked >= 5
 }
 
 test "one wild number among good ones never gives a false aim" (wild: F64, field: u8, seed: u16) {
-  var rng = random.new(seed), scene = any_scene(edit rng), limits = unlimited
+  var rng = random.new(seed), setting = any_setting(edit rng), limits = unlimited
   match field % 8 {
-    0 => scene.site.latitude = wild
-    1 => scene.site.longitude = wild
-    2 => scene.mirror.east = wild
-    3 => scene.receiver.up = wild
+    0 => setting.site.latitude = wild
+    1 => setting.site.longitude = wild
+    2 => setting.mirror.east = wild
+    3 => setting.receiver.up = wild
     4 => limits.azimuth.min = wild
     5 => limits.azimuth.max = wild
     6 => limits.elevation.min = wild
     else => limits.elevation.max = wild
   }
 
-  match scene.command(limits) {
-    :track(pose) => expect scene.miss(pose, 0.0) < 0.012
+  match setting.command(limits) {
+    :track(pose) => expect setting.miss(pose, 0.0) < 0.012
     :park(park) => expect park.reason != :failed_check
   }
 }

@@ -1,29 +1,21 @@
 // Tries steering on the usual plant, with its beams traced by the separate model.
 
 import /cylinder { Tower }
+import /fixtures { atacama, nevada, night, noon, pose, usual_plant, usual_tower, wide_tower }
 import /heliostat { Parking, Reason, State, Steering }
 import /mount { Limits, Motors, Pose, Travel }
 import /optics { Position }
 import /sun { Site, last_time }
-import /tracer { Plant }
+import /tracer
 import ./rig { Rig }
-
-fn pose(azimuth: F64, elevation: F64) -> Pose { Pose { azimuth, elevation } }
 
 // Noon in Nevada on 2027-12-21, with the mirror 400 m north of the tower.
 fn usual(azimuth: F64, elevation: F64) -> Rig {
   Rig {
-    time: 1_829_418_455,
-    site: Site { latitude: 38.24, longitude: -117.36 },
-    plant: Plant {
-      mirror: Position { east: 0.0, north: 400.0, up: 3.0 },
-      receiver: Position { east: 0.0, north: 0.0, up: 150.0 },
-      tower: Tower { radius: 5.0, foot: 0.0, top: 146.0 },
-    },
-    limits: Limits {
-      azimuth: Travel { min: 0.0, max: 360.0 },
-      elevation: Travel { min: 5.0, max: 90.0 },
-    },
+    time: noon,
+    site: nevada,
+    plant: usual_plant,
+    limits: fixtures.limits((0.0, 360.0), (5.0, 90.0)),
     motors: Motors { angles: pose(azimuth, elevation), azimuth_speed: 0.25, elevation_speed: 0.25 },
     tick: 5,
   }
@@ -232,8 +224,6 @@ test "a beam doesn't get off the tower into a trap, if the other side is nearly 
   expect rig.run(600)[2..].all(answer => answer.is_clear)
 }
 
-const night = 1_829_461_655
-
 fn parked_at(goal: Pose, reason: Reason) -> Steering {
   Steering { state: :parked, step: goal, goal, reason, is_clear: true }
 }
@@ -375,8 +365,6 @@ test "a mirror that parks at sunset doesn't take its beam across the tower" {
   expect answers.last() == parked_at(pose(0.0, 90.0), :sun_down)
 }
 
-const atacama = Site { latitude: -22.77, longitude: -69.48 }
-
 // In each of these, the aim passes near straight up.
 test "a mirror with narrow travel leaves its target before it's trapped lying flat" {
   var rig = lying_flat(1_829_278_800, -260.0, -70.0, Travel { min: 40.0, max: 110.0 })
@@ -389,7 +377,7 @@ test "a slow mirror beside a wide tower leaves its target before it's trapped" {
   var rig = lying_flat(1_825_822_800, -70.0, 10.0, Travel { min: -82.0, max: 278.0 })
   rig.site = atacama
   rig.motors = Motors { ..rig.motors, azimuth_speed: 0.1, elevation_speed: 0.1 }
-  rig.plant.tower = Tower { radius: 12.0, foot: 0.0, top: 120.0 }
+  rig.plant.tower = wide_tower
   answers = rig.run_safely(24)
   expect rig.hours_on_target(answers) >= 11.0
 }
@@ -460,7 +448,7 @@ test "a mirror that has left its target doesn't turn back until it could stay th
   rig.site.latitude = 4.457
   rig.tick = 2
   rig.motors = Motors { angles: pose(94.0, 81.0), azimuth_speed: 1.0, elevation_speed: 0.1 }
-  rig.plant.tower = Tower { radius: 12.0, foot: 0.0, top: 120.0 }
+  rig.plant.tower = wide_tower
   expect steps_undone(path(pose(94.0, 81.0), rig.run_safely(2))) <= 1
 }
 
@@ -497,7 +485,7 @@ fn lit_with_fast_clock(tower: Tower) -> List<Steering> {
 }
 
 test "a clock that's 90 s fast lights the tower for hours unawares, unless it's padded for that" {
-  lit = lit_with_fast_clock(Tower { radius: 5.0, foot: 0.0, top: 146.0 })
+  lit = lit_with_fast_clock(usual_tower)
   expect lit.count(answer => answer.state == :on_target and answer.is_clear) * 5 > 3 * 3600
 
   // README.md's padding for 90 s at 912 m is 6.6 m, and the top stops at the receiver.
@@ -546,7 +534,7 @@ test "a mirror whose target comes within reach more than once keeps heading for 
   rig.tick = 30
   rig.limits.elevation = Travel { min: 10.0, max: 180.0 }
   rig.motors = Motors { ..rig.motors, azimuth_speed: 0.1, elevation_speed: 3.0 }
-  rig.plant.tower = Tower { radius: 12.0, foot: 0.0, top: 120.0 }
+  rig.plant.tower = wide_tower
   poses = path(pose(-67.0, 90.0), rig.run_safely(24))
   expect reversals(poses.map(angles => angles.azimuth)) <= 8
 }

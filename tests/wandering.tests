@@ -2,19 +2,21 @@
 
 import random { Rng }
 import /cylinder { Tower }
+import /draws { any_plant, any_scale, uniform }
+import /fixtures { receiver }
 import /heliostat { first_aim_time }
 import /mount { Limits, Motors, Pose, Travel }
 import /optics { Position }
 import /sun { Site, sun_position }
-import /tracer { Plant, any_plant, any_scale, uniform }
+import /tracer { Plant }
 import ./rig { Rig }
 
-const free = Limits {
+const two_turns = Limits {
   azimuth: Travel { min: -360.0, max: 360.0 },
   elevation: Travel { min: -90.0, max: 90.0 },
 }
 
-fn any_travel(edit rng: Rng, angle: F64, low: F64, high: F64) -> Travel {
+fn any_travel_around(edit rng: Rng, angle: F64, low: F64, high: F64) -> Travel {
   (below, above) = (any_scale(edit rng, 0.01, 1000.0), any_scale(edit rng, 0.01, 1000.0))
   Travel { min: max(angle - below, low), max: min(angle + above, high) }
 }
@@ -34,14 +36,21 @@ fn any_rig(edit rng: Rng, plant: Plant, slowest: F64) -> Rig {
       up: uniform(edit rng, plant.tower.foot - spread, plant.tower.top + spread),
     }
 
-    :track(angles) = heliostat.aim(time, site, plant.mirror, spot, free) else continue
+    :track(angles) = heliostat.aim(time, site, plant.mirror, spot, two_turns) else continue
     motors = Motors {
       angles,
       azimuth_speed: any_scale(edit rng, slowest, 10.0),
       elevation_speed: any_scale(edit rng, slowest, 10.0),
     }
 
-    return Rig { time, site, plant, limits: free, motors, tick: [1, 2, 5, 13, 60][rng.below(5)] }
+    return Rig {
+      time,
+      site,
+      plant,
+      limits: two_turns,
+      motors,
+      tick: [1, 2, 5, 13, 60][rng.below(5)],
+    }
   }
 }
 
@@ -51,8 +60,8 @@ test "every step keeps its promises, whatever the tower and however tight the tr
   for _ in 0..300 {
     var rig = any_rig(edit rng, any_plant(edit rng), 0.01)
     rig.limits = Limits {
-      azimuth: any_travel(edit rng, rig.motors.angles.azimuth, -720.0, 720.0),
-      elevation: any_travel(edit rng, rig.motors.angles.elevation, -90.0, 180.0),
+      azimuth: any_travel_around(edit rng, rig.motors.angles.azimuth, -720.0, 720.0),
+      elevation: any_travel_around(edit rng, rig.motors.angles.elevation, -90.0, 180.0),
     }
 
     for _ in 0..8 {
@@ -110,7 +119,7 @@ fn any_open_plant(edit rng: Rng) -> Plant {
   (range, around) = (uniform(edit rng, 150.0, 1500.0), uniform(edit rng, 0.0, 6.3))
   Plant {
     mirror: Position { east: range * around.sin(), north: range * around.cos(), up: 3.0 },
-    receiver: Position { east: 0.0, north: 0.0, up: 150.0 },
+    receiver,
     tower: Tower { radius: any_scale(edit rng, 1.0, 20.0), foot: 0.0, top: 120.0 },
   }
 }
