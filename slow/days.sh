@@ -2,9 +2,7 @@
 # Steers 4,000 drawn days of each kind, for the table in README.md. It takes about 12 minutes.
 set -eu
 
-stet build --lib c --freestanding heliostat.stet -o dist/all_days
-cc -O2 -Idist/all_days hosts/c/days.c dist/all_days/heliostat_rt.c dist/all_days/libheliostat.a \
-  -lm -o dist/all_days/days
+hosts/c/build.sh dist/all_days days
 
 jobs=
 for kind in usual overhead mixed; do

@@ -3,9 +3,7 @@
 # with 0, and no mirror may have over 15 minutes less on target than with --straight.
 set -eu
 
-stet build --lib c --freestanding heliostat.stet -o dist/year
-cc -O2 -Idist/year hosts/c/demo.c hosts/c/controller.c dist/year/heliostat_rt.c \
-  dist/year/libheliostat.a -lm -o dist/year/demo
+hosts/c/build.sh dist/year demo
 
 # Prints each mirror's seconds on target. The summary rounds them, so they come from the table,
 # which has a row for each change. At these sites, a day begins and ends with the sun down.

@@ -2,9 +2,7 @@
 # Steers a few hundred of the drawn days that are likeliest to go wrong. slow/days.sh runs more.
 set -eu
 
-stet build --lib c --freestanding heliostat.stet -o dist/days
-cc -O2 -Wall -Wextra -Werror -Idist/days hosts/c/days.c dist/days/heliostat_rt.c \
-  dist/days/libheliostat.a -lm -o dist/days/days
+hosts/c/build.sh dist/days days
 
 dist/days/days overhead 200 &
 overhead=$!

@@ -2,15 +2,7 @@
 # Builds the library as firmware would use it, and runs the C caller's tests and its demo.
 set -eu
 
-stet build --lib c --freestanding heliostat.stet -o dist/c
-cc -O2 -ffreestanding -c dist/c/heliostat_rt.c -o dist/heliostat_rt.o
-
-link() {
-  cc -O2 -Wall -Wextra -Werror -Idist/c "hosts/c/$1.c" hosts/c/controller.c \
-    dist/heliostat_rt.o dist/c/libheliostat.a -lm -o "dist/$1"
-}
-
-link tests
+hosts/c/build.sh dist tests demo tower_model faulty_demo
 dist/tests
 
 fail() {
@@ -41,9 +33,6 @@ tower_report() {
   }' dist/day.txt
   on_tower | awk '{ print "mirror", NR - 1, "for", $1, "s" }'
 }
-
-link demo
-link tower_model
 
 # With no arguments, the day is safe. Its misses are all drift, since each aim is exact when given.
 expect_usual_day() {
@@ -149,9 +138,6 @@ expect_day 0 0 2020-01-01
 expect_day 0 0 2099-12-31
 
 # One bad answer in a day is enough, from any mirror. The receiver's radius is 4 m.
-cc -O2 -Wall -Wextra -Werror -Idist/c hosts/c/demo.c hosts/c/faults.c \
-  dist/heliostat_rt.o dist/c/libheliostat.a -lm -o dist/faulty_demo
-
 expect_exit() {
   for option in --straight ""; do
     code=0
