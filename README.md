@@ -19,7 +19,7 @@ dist/demo --straight 38.24 -117.36 2027-10-17  # Drives straight to each pose, a
 It steers four mirrors from dawn to dusk, with motors that run at 0.25° a second and a tick of 5 s.
 It prints their angles at each hour and each change, and then each mirror's hours on target, worst
 miss, seconds in ticks that weren't called clear, and seconds on the tower. hosts/c/controller.c is
-the firmware with its simulated motors, and test/hosts.sh builds and runs the C tests.
+the firmware with its simulated motors, and test/c_tests.sh builds and runs the C tests.
 
 The demo's tower is a solid cylinder under the receiver, 5 m in radius and 146 m high. At every
 second, whatever a mirror is doing, the middle of its beam is traced from the library's sun and the

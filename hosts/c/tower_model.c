@@ -1,4 +1,4 @@
-// Works out when mirrors that drive straight light the tower, for test/hosts.sh to check the demo.
+// Works out when mirrors that drive straight light the tower, so that the tests can check the demo.
 // It has its own mirrors, motors and geometry, so that a slip in the demo's can't hide itself.
 //
 // It takes the demo's three arguments. It prints a line for each tick at which a mirror starts or
