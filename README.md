@@ -9,8 +9,8 @@ It keeps no state, and needs no heap, clock or math library.
 
 ```sh
 stet release heliostat.stet --lib c --freestanding -o dist/c
-cc -O2 -Idist/c hosts/c/demo.c hosts/c/controller.c dist/c/heliostat_rt.c dist/c/libheliostat.a \
-  -lm -o dist/demo
+cc -O2 -Idist/c hosts/c/demo.c hosts/c/beam.c hosts/c/controller.c hosts/c/straight.c \
+  dist/c/heliostat_rt.c dist/c/libheliostat.a -lm -o dist/demo
 dist/demo                           # Midsummer in Nevada
 dist/demo -22.77 -69.48 2027-12-21  # Any latitude and longitude, and a day in 2020 to 2099
 dist/demo --straight 38.24 -117.36 2027-10-17  # Drives straight to each pose, and lights the tower

@@ -8,8 +8,8 @@ set -eu
 # Prints the files in this folder that a program is made of.
 sources() {
   case $1 in
-    demo | tests) echo "$1.c controller.c" ;;
-    faulty_demo) echo "demo.c faults.c" ;;
+    demo | tests) echo "$1.c beam.c controller.c straight.c" ;;
+    faulty_demo) echo "demo.c beam.c faults.c" ;;
     *) echo "$1.c" ;;
   esac
 }

@@ -6,26 +6,34 @@
 #include <string.h>
 #include <time.h>
 
+#include "beam.h"
 #include "controller.h"
+#include "straight.h"
 
 enum { HOUR = 3600, DAY = 24 * HOUR, MIRROR_COUNT = 4 };
 
 static const heliostat_Position RECEIVER = {.east = 0, .north = 0, .up = 150};
-static const Tower TOWER = {.radius = 5, .height = 146};
+static const heliostat_Tower TOWER = {.radius = 5, .foot = 0, .top = 146};
 
 // The demo fails if a mirror that's on target misses the receiver's center by more, in meters.
 static const double RECEIVER_RADIUS = 4;
 
-// Set by --straight, which drives straight to each pose instead of steering round the tower.
-static bool drives_straight;
+// How the mirrors are driven, and what the summary calls their time with the alarm on.
+typedef struct {
+  Status (*run_tick)(Controller *controller, int64_t now);
+  const char *alarm_heading;
+} Mode;
+
+static const Mode STEERED = {controller_steer, "Not clear"};
+static const Mode STRAIGHT = {drive_straight, "Unsafe parking"};
 
 typedef struct {
   const char *name;
   Controller controller;
+  const char *label;  // What the table shows for the latest tick.
   long seconds_on_target;
-  long seconds_in_doubt;  // How long its beam wasn't called clear.
+  long seconds_with_alarm;
   long seconds_on_tower;
-  bool is_tower_lit;  // Whether any second of the latest tick was on the tower.
   double worst_miss;
 } Mirror;
 
@@ -39,12 +47,13 @@ static Mirror install(const char *name, heliostat_Site site, double east, double
       .mirror = {.east = east, .north = north, .up = 3},
       .receiver = RECEIVER,
       .limits = {.azimuth = {bearing - swing, bearing + swing}, .elevation = {5, 90}},
+      .tower = TOWER,
       .motors = {.azimuth = bearing, .elevation = 90},
   };
-  return (Mirror){.name = name, .controller = controller};
+  return (Mirror){.name = name, .controller = controller, .label = ""};
 }
 
-static const char *status(const Mirror *mirror) {
+static const char *describe(Status status) {
   static const char *const reasons[] = {
       [heliostat_Reason_bad_limits] = "bad limits",
       [heliostat_Reason_bad_position] = "bad position",
@@ -59,51 +68,32 @@ static const char *status(const Mirror *mirror) {
       [heliostat_Reason_bad_motors] = "bad motors",
       [heliostat_Reason_tower_in_the_way] = "tower in way",
   };
-  if (mirror->is_tower_lit) return "TOWER LIT";
-
-  const Controller *controller = &mirror->controller;
-  if (controller->state == HELD) return "held";
-  if (drives_straight) {
-    heliostat_Command command = controller->command;
-    if (command.kind == heliostat_Command_park) return reasons[command.park.reason];
-  } else if (controller->steering.reason.is_some) {
-    return reasons[controller->steering.reason.value];
-  }
-  return controller->state == ON_TARGET ? "ON TARGET" : "turning";
+  if (status.state == heliostat_State_held) return "held";
+  if (status.reason.is_some) return reasons[status.reason.value];
+  return status.state == heliostat_State_on_target ? "ON TARGET" : "turning";
 }
 
-// Steering judges every tick, but aiming only judges a parking pose.
-static bool is_in_doubt(const Controller *controller) {
-  if (!drives_straight) return !controller->steering.is_clear;
-  heliostat_Command command = controller->command;
-  return command.kind == heliostat_Command_park && !command.park.is_beam_clear;
-}
-
-// Runs a mirror for one tick, and returns whether its status changed.
-static bool tick(Mirror *mirror, int64_t now) {
+// Runs a mirror for one tick, and returns whether its label changed.
+static bool tick(Mirror *mirror, const Mode *mode, int64_t now) {
   Controller *controller = &mirror->controller;
-  bool is_first = controller->tick_time == 0;
-  const char *before = is_first ? "" : status(mirror);
-  if (drives_straight) {
-    controller_tick(controller, now);
-  } else {
-    controller_steer(controller, now, TOWER);
-  }
+  heliostat_Pose from = controller->motors;
+  Status status = mode->run_tick(controller, now);
 
-  int seconds_on_tower = controller_seconds_on_tower(controller, TOWER);
+  int seconds_on_tower = beam_seconds_on_tower(controller, from, now);
   mirror->seconds_on_tower += seconds_on_tower;
-  mirror->is_tower_lit = seconds_on_tower > 0;
 
-  if (controller->state == ON_TARGET) {
+  if (status.state == heliostat_State_on_target) {
     // The beam has drifted farthest just before the next command, or in the last second of 2099.
     int64_t latest = now + TICK_SECONDS;
     if (latest > heliostat_last_time) latest = heliostat_last_time;
-    mirror->worst_miss = fmax(mirror->worst_miss, controller_miss(controller, latest));
+    mirror->worst_miss = fmax(mirror->worst_miss, beam_miss(controller, latest));
     mirror->seconds_on_target += TICK_SECONDS;
   }
-  if (is_in_doubt(controller)) mirror->seconds_in_doubt += TICK_SECONDS;
+  if (status.has_alarm) mirror->seconds_with_alarm += TICK_SECONDS;
 
-  return strcmp(before, status(mirror)) != 0;
+  const char *before = mirror->label;
+  mirror->label = seconds_on_tower > 0 ? "TOWER LIT" : describe(status);
+  return strcmp(before, mirror->label) != 0;
 }
 
 static void print_heading(const Mirror *mirrors) {
@@ -122,15 +112,15 @@ static void print_row(int64_t now, heliostat_SunPosition sun, const Mirror *mirr
   for (int i = 0; i < MIRROR_COUNT; i++) {
     const Controller *controller = &mirrors[i].controller;
     printf(" | %6.1f %4.1f %c%-13s", controller->motors.azimuth, controller->motors.elevation,
-           changed[i] ? '*' : ' ', status(&mirrors[i]));
+           changed[i] ? '*' : ' ', mirrors[i].label);
   }
   putchar('\n');
 }
 
-static void run_day(Mirror *mirrors, heliostat_Site site, int64_t midnight) {
+static void run_day(Mirror *mirrors, const Mode *mode, heliostat_Site site, int64_t midnight) {
   for (int64_t now = midnight; now < midnight + DAY; now += TICK_SECONDS) {
     bool changed[MIRROR_COUNT], has_news = false;
-    for (int i = 0; i < MIRROR_COUNT; i++) has_news |= changed[i] = tick(&mirrors[i], now);
+    for (int i = 0; i < MIRROR_COUNT; i++) has_news |= changed[i] = tick(&mirrors[i], mode, now);
 
     heliostat_SunPosition sun = heliostat_sun_position(now, &site).value;
     if (has_news || (now % HOUR == 0 && sun.elevation > 0)) print_row(now, sun, mirrors, changed);
@@ -138,17 +128,17 @@ static void run_day(Mirror *mirrors, heliostat_Site site, int64_t midnight) {
 }
 
 // Returns whether every mirror's day was safe.
-static bool print_summary(const Mirror *mirrors) {
+static bool print_summary(const Mirror *mirrors, const Mode *mode) {
   bool is_safe = true;
   printf("\n%-20s  %-15s  %9s  %10s  %14s  %8s\n", "Mirror", "Azimuth travel", "On target",
-         "Worst miss", drives_straight ? "Unsafe parking" : "Not clear", "On tower");
+         "Worst miss", mode->alarm_heading, "On tower");
   for (int i = 0; i < MIRROR_COUNT; i++) {
     const Mirror *mirror = &mirrors[i];
     heliostat_Travel travel = mirror->controller.limits.azimuth;
     printf("%-20s  %4.0f to %-7.0f  %7.1f h  %8.2f m  %12ld s  %6ld s\n", mirror->name, travel.min,
            travel.max, (double)mirror->seconds_on_target / HOUR, mirror->worst_miss,
-           mirror->seconds_in_doubt, mirror->seconds_on_tower);
-    is_safe &= mirror->worst_miss <= RECEIVER_RADIUS && mirror->seconds_in_doubt == 0 &&
+           mirror->seconds_with_alarm, mirror->seconds_on_tower);
+    is_safe &= mirror->worst_miss <= RECEIVER_RADIUS && mirror->seconds_with_alarm == 0 &&
                mirror->seconds_on_tower == 0;
   }
   printf("\nA miss is the beam's drift in the %d s between commands, by the library's own sun.\n",
@@ -181,8 +171,9 @@ static int usage(void) {
 }
 
 int main(int count, char **arguments) {
-  drives_straight = count > 1 && strcmp(arguments[1], "--straight") == 0;
-  if (drives_straight) {
+  const Mode *mode = &STEERED;
+  if (count > 1 && strcmp(arguments[1], "--straight") == 0) {
+    mode = &STRAIGHT;
     count--;
     arguments++;
   }
@@ -215,6 +206,6 @@ int main(int count, char **arguments) {
   printf("Latitude %g, longitude %g, on %s. The receiver is %g m up.\n", site.latitude,
          site.longitude, date, RECEIVER.up);
   print_heading(mirrors);
-  run_day(mirrors, site, midnight);
-  return print_summary(mirrors) ? 0 : 1;
+  run_day(mirrors, mode, site, midnight);
+  return print_summary(mirrors, mode) ? 0 : 1;
 }

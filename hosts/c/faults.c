@@ -1,5 +1,5 @@
 // The controller, with one of the library's answers spoiled, so that a test can see whether the
-// demo notices. Link it in place of controller.c.
+// demo notices. Link it in place of controller.c and straight.c.
 //
 // FAULT is a mirror's number, from 0, and then "unclear" or the meters by which to miss. When the
 // demo steers, it can also be "blind", which hides the tower from the library all day.
@@ -71,3 +71,4 @@ static heliostat_Steering faulty_steer(int64_t now, const heliostat_Site *site,
 #define heliostat_aim faulty_aim
 #define heliostat_steer faulty_steer
 #include "controller.c"
+#include "straight.c"

@@ -3,7 +3,9 @@
 #include <stdio.h>
 #include <stdlib.h>
 
+#include "beam.h"
 #include "controller.h"
+#include "straight.h"
 
 #define EXPECT(condition)                                     \
   do {                                                        \
@@ -23,17 +25,23 @@ static const Controller NEVADA = {
     .mirror = {.east = 0, .north = 400, .up = 0},
     .receiver = {.east = 0, .north = 0, .up = 150},
     .limits = {.azimuth = {.min = 0, .max = 360}, .elevation = {.min = 0, .max = 90}},
+    .tower = {.radius = 5, .foot = 0, .top = 146},
     .motors = {.azimuth = 180, .elevation = 90},
 };
 
-static const Tower TOWER = {.radius = 5, .height = 146};
-
-static void run(Controller *controller, int64_t from, int64_t to) {
-  for (int64_t now = from; now <= to; now += TICK_SECONDS) controller_tick(controller, now);
+// Returns the last tick's status.
+static Status run_straight(Controller *controller, int64_t from, int64_t to) {
+  Status status = {0};
+  for (int64_t now = from; now <= to; now += TICK_SECONDS) status = drive_straight(controller, now);
+  return status;
 }
 
-static bool is_parked_for(const Controller *controller, heliostat_Reason reason) {
-  return controller->state == PARKED && controller->command.park.reason == reason;
+static bool has_reason(Status status, heliostat_Reason reason) {
+  return status.reason.is_some && status.reason.value == reason;
+}
+
+static bool is_parked_for(Status status, heliostat_Reason reason) {
+  return status.state == heliostat_State_parked && has_reason(status, reason);
 }
 
 static void test_the_sun_matches_nrels_example(void) {
@@ -57,42 +65,46 @@ static void test_a_zeroed_steering_says_to_park(void) {
 static void test_a_steered_mirror_goes_round_the_tower(void) {
   Controller controller = NEVADA;
   controller.motors.elevation = 5;
+  Status status = {0};
   for (int64_t now = NOON; now < NOON + 180; now += TICK_SECONDS) {
-    controller_steer(&controller, now, TOWER);
-    EXPECT(controller.steering.is_clear && controller_seconds_on_tower(&controller, TOWER) == 0);
+    heliostat_Pose from = controller.motors;
+    status = controller_steer(&controller, now);
+    EXPECT(!status.has_alarm && beam_seconds_on_tower(&controller, from, now) == 0);
   }
-  EXPECT(controller.state == ON_TARGET && controller_miss(&controller, NOON + 175) < 1e-6);
+  EXPECT(status.state == heliostat_State_on_target && beam_miss(&controller, NOON + 175) < 1e-6);
 }
 
 static void test_a_steered_mirror_parks_when_it_gets_no_step(void) {
   Controller controller = NEVADA;
-  for (int64_t now = 0; now < HOUR; now += TICK_SECONDS) controller_steer(&controller, now, TOWER);
-  EXPECT(controller.state == PARKED && !controller.steering.is_clear);
-  EXPECT(controller.steering.reason.value == heliostat_Reason_bad_time);
+  Status status = {0};
+  for (int64_t now = 0; now < HOUR; now += TICK_SECONDS) {
+    status = controller_steer(&controller, now);
+  }
+  EXPECT(is_parked_for(status, heliostat_Reason_bad_time) && status.has_alarm);
   EXPECT(controller.motors.azimuth == 360 && controller.motors.elevation == 45);
 }
 
 static void test_a_mirror_is_on_target_only_once_it_has_turned(void) {
   Controller controller = NEVADA;
-  controller_tick(&controller, NOON - 600);
-  EXPECT(controller.state == TURNING && controller_miss(&controller, NOON - 600) > 100);
+  Status status = drive_straight(&controller, NOON - 600);
+  EXPECT(status.state == heliostat_State_turning && beam_miss(&controller, NOON - 600) > 100);
 
-  run(&controller, NOON - 600, NOON);
-  EXPECT(controller.state == ON_TARGET && controller_miss(&controller, NOON) < 1e-6);
+  status = run_straight(&controller, NOON - 600, NOON);
+  EXPECT(status.state == heliostat_State_on_target && beam_miss(&controller, NOON) < 1e-6);
   EXPECT(fabs(controller.motors.azimuth - 180) < 0.05);
   EXPECT(fabs(controller.motors.elevation - 24.45) < 0.05);
 
-  run(&controller, NOON, NOON + 8 * HOUR);
-  EXPECT(is_parked_for(&controller, heliostat_Reason_sun_down));
+  status = run_straight(&controller, NOON, NOON + 8 * HOUR);
+  EXPECT(is_parked_for(status, heliostat_Reason_sun_down));
   EXPECT(controller.motors.elevation == 90);
 }
 
 static void test_a_lost_clock_turns_the_mirror_from_the_tower(void) {
   Controller controller = NEVADA;
-  run(&controller, NOON - 600, NOON);
-  run(&controller, 0, HOUR);
-  EXPECT(is_parked_for(&controller, heliostat_Reason_bad_time));
-  EXPECT(controller.command.park.is_beam_clear && controller_miss(&controller, NOON) > 100);
+  run_straight(&controller, NOON - 600, NOON);
+  Status status = run_straight(&controller, 0, HOUR);
+  EXPECT(is_parked_for(status, heliostat_Reason_bad_time));
+  EXPECT(!status.has_alarm && beam_miss(&controller, NOON) > 100);
 }
 
 static void test_nonsense_parks_and_doesnt_crash(void) {
@@ -100,12 +112,10 @@ static void test_nonsense_parks_and_doesnt_crash(void) {
   for (size_t i = 0; i < sizeof wild / sizeof *wild; i++) {
     Controller site = NEVADA, position = NEVADA, limits = NEVADA;
     site.site.longitude = position.receiver.up = limits.limits.elevation.max = wild[i];
-    run(&site, NOON, NOON + HOUR);
-    run(&position, NOON, NOON + HOUR);
-    run(&limits, NOON, NOON + HOUR);
-    EXPECT(is_parked_for(&site, heliostat_Reason_bad_site));
-    EXPECT(is_parked_for(&position, heliostat_Reason_bad_position));
-    EXPECT(is_parked_for(&limits, heliostat_Reason_bad_limits));
+    EXPECT(is_parked_for(run_straight(&site, NOON, NOON + HOUR), heliostat_Reason_bad_site));
+    EXPECT(is_parked_for(run_straight(&position, NOON, NOON + HOUR),
+                         heliostat_Reason_bad_position));
+    EXPECT(is_parked_for(run_straight(&limits, NOON, NOON + HOUR), heliostat_Reason_bad_limits));
     EXPECT(limits.motors.azimuth == 180 && limits.motors.elevation == 90);
   }
 
@@ -113,9 +123,7 @@ static void test_nonsense_parks_and_doesnt_crash(void) {
                            heliostat_first_aim_time - 1, heliostat_last_time + 1, INT64_MAX};
   for (size_t i = 0; i < sizeof times / sizeof *times; i++) {
     Controller clock = NEVADA;
-    controller_tick(&clock, times[i]);
-    EXPECT(clock.command.kind == heliostat_Command_park);
-    EXPECT(clock.command.park.reason == heliostat_Reason_bad_time);
+    EXPECT(has_reason(drive_straight(&clock, times[i]), heliostat_Reason_bad_time));
   }
 }
 
@@ -123,9 +131,8 @@ static void test_nonsense_parks_and_doesnt_crash(void) {
 static int seconds_when_stuck(Controller controller, heliostat_Pose pose, int64_t now) {
   controller.motors = pose;
   controller.limits.azimuth.min = NAN;
-  controller_tick(&controller, now);
-  EXPECT(controller.state == PARKED);
-  return controller_seconds_on_tower(&controller, TOWER);
+  EXPECT(drive_straight(&controller, now).state == heliostat_State_parked);
+  return beam_seconds_on_tower(&controller, pose, now);
 }
 
 // The same at noon, with its beam on a point.
@@ -174,17 +181,17 @@ static void test_a_year_at(double latitude) {
   for (int month = 0; month < 12; month++) {
     int64_t midnight = NOON - 12 * HOUR + month * 30 * DAY;
     for (int64_t now = midnight; now < midnight + DAY; now += TICK_SECONDS) {
-      controller_tick(&controller, now);
+      Status status = drive_straight(&controller, now);
       EXPECT(controller.motors.azimuth >= 150 && controller.motors.azimuth <= 220);
       EXPECT(controller.motors.elevation >= 15 && controller.motors.elevation <= 90);
 
-      if (controller.state == ON_TARGET) {
-        EXPECT(controller_miss(&controller, now + TICK_SECONDS) < 0.2);
+      if (status.state == heliostat_State_on_target) {
+        EXPECT(beam_miss(&controller, now + TICK_SECONDS) < 0.2);
         on_target++;
-      } else if (controller.state == PARKED) {
+      } else if (status.state == heliostat_State_parked) {
         // The receiver is 427 m away, and 15° at that distance is 110 m.
-        EXPECT(controller.command.park.is_beam_clear && controller_miss(&controller, now) > 110);
-        out_of_reach += is_parked_for(&controller, heliostat_Reason_out_of_reach);
+        EXPECT(!status.has_alarm && beam_miss(&controller, now) > 110);
+        out_of_reach += is_parked_for(status, heliostat_Reason_out_of_reach);
       }
     }
   }
