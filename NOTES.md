@@ -41,12 +41,9 @@
 ### Steering
 - A line or a beam that only touches the tower meets it, so a top that's level with the receiver is
   always in the way.
-- A motor that has coasted past a limit is brought back even if no clear step is found, and that
-  step isn't called clear.
 - If a target will be gone before the mirror can meet it, the mirror heads for where it will be
   last. One that's to park heads for the present parking pose.
 - A mirror that would arrive no later by resting first than by a detour rests.
-- A target whose beam comes within 0.02° of the tower may count as having no clear way to it.
 - A mirror that has no way out for four hours still goes to its goal by clear steps, unless the
   tower would then catch its beam over a minute sooner.
 - A tick that runs past the end of 2099 is judged by the same sun, carried on.
@@ -55,4 +52,6 @@
 - `TOWER LIT` only replaces the status. The tick still counts toward the mirror's hours on target,
   its worst miss and its time not clear.
 - `held` is shown in place of any reason to park.
-- A row of the table has the time at which its tick begins, and the motors' angles at its end.
+- With `--straight`, the summary has "Unsafe parking" in place of "Not clear".
+- The table has a row for each hour of daylight and each change. A row has the time at which its
+  tick begins, and the motors' angles at its end.
