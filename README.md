@@ -307,10 +307,10 @@ direction made from two angles is one unit long.
 **These are checked on every call,** and it's proved that no check is skipped:
 - The ray check traces the library's sun off the final motor angles. It's proved that a mirror only
   tracks if that ray passes within 2 mm of the receiver's center for each kilometer.
-- The parking check sets `is_beam_clear`. It's proved that the middle of the beam is then 15° from
-  the tower at the parking pose, rounding aside. With a bad time or site, that holds for any sun in
-  front of the mirror. Otherwise it holds for the library's sun, which counts until it's 3° below
-  the horizon or 1° behind the mirror, since its edge can still light the front.
+- The parking check sets `is_beam_clear`. It's proved that if that's true, the middle of the beam is
+  at least 15° from the tower at the parking pose, rounding aside. With a bad time or site, that
+  holds for any sun in front of the mirror. Otherwise it holds for the library's sun, which counts
+  until it's 3° below the horizon or 1° behind the mirror, since its edge can still light the front.
 - The step check follows the beam through the tick, and sets `is_clear`. It's proved that a mirror
   is only `turning` on a step that passes, and only gets one that fails if resting would fail too.
   For a motor that has coasted, resting means going back to its limit, which may fail though its
