@@ -206,9 +206,9 @@ Of the 33, all but two had 20° of azimuth travel or less. The 4 each had a moto
 a second, and went back and forth by 0.1° or less.
 
 ### Time and stack
-The slowest call measured took 10.4 ms, on one core of an Intel Xeon server, and a usual one takes
-under 0.01 ms. Each search has a fixed budget, which limits the time for any input. A call's own
-frames take under 2.5 KB of stack.
+The slowest call that test/timing.sh finds takes 10 to 16 ms from run to run, on one core of a
+server, and a usual one takes under 0.01 ms. Each search has a fixed budget, which limits the time
+for any input. A call's own frames take under 2.5 KB of stack.
 
 ## Accuracy
 
